@@ -1,0 +1,4 @@
+# plugs
+
+Plans the cement plugs that seal an abandoned well, from a caliper log of its diameter. It's a library
+for programs in C.
