@@ -1,0 +1,38 @@
+// Turns a volume of hole into sacks of cement, and sacks into the slurry that they make.
+
+import ./units { HoleVolume, Volume, thread_numerator, thread_denominator }
+
+pub type CubicFeet = Decimal(3)
+pub type SackYield = CubicFeet where 0 < it <= 100
+pub type Percent = Int where 0 <= it <= 1000
+
+pub data Cement {
+  // The slurry that one sack makes, such as 1.15 for neat class G.
+  sack_yield: SackYield,
+  // How much to mix beyond the measured volume.
+  excess_percent: Percent,
+}
+
+// Whole sacks, and the slurry that they make.
+pub data Batch { sacks: Int, slurry: Volume }
+
+// Whether the sacks make at least the volume plus the excess. Both sides are cubic feet, with their
+// denominators multiplied out.
+pub spec fn Cement.is_enough(self, sacks: Int, volume: Int) -> Bool {
+  sacks * @sack_yield.units * 100 * thread_denominator
+    >= volume * (100 + @excess_percent) * 1000 * thread_numerator
+}
+
+pub fn Cement.batch_for(self, volume: HoleVolume) -> Batch {
+  // **Never short.** It's the fewest sacks that are enough.
+  claim @is_enough(result.sacks, volume) and not @is_enough(result.sacks - 1, volume)
+  claim result.slurry >= volume
+
+  // These are in thousandths of a cubic foot, times thread_denominator.
+  thread = 1000 * thread_numerator
+  sack = i128(@sack_yield.units) * thread_denominator
+  wanted = i128(volume) * i128(100 + @excess_percent) * (thread / 100)
+
+  sacks = wanted.div_round(sack, :ceiling) else never
+  Batch { sacks: Int(sacks), slurry: Int(sacks * sack / thread) }
+}
