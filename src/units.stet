@@ -7,6 +7,7 @@ pub type Barrels = Decimal(2)
 
 // The upper limits are far beyond any well. They keep every volume within 64 bits.
 pub type Depth = Feet where 0 <= it <= 100_000
+pub type Length = Feet where 0 < it <= 100_000
 pub type Diameter = Inches where 0 < it <= 200
 
 // A stretch of the hole. Depths grow downward, so the top is the smaller.

@@ -1,0 +1,202 @@
+// Turns a caliper log into sections of hole that run from the surface to the bottom, bridging the
+// short gaps in the log and marking the long ones.
+
+import ./units { Depth, Diameter, Feet, Inches, Length, Span }
+
+// A diameter of zero or less means that there's no reading, so a LAS file's -999.25 can be passed
+// as is.
+pub data Reading { depth: Feet, diameter: Inches }
+
+// Casing that runs from the surface down to its shoe.
+pub data Casing { shoe: Length, inside: Diameter }
+
+pub data Hole {
+  total_depth: Length,
+  casing: Casing?,
+  // Rock that's wider than this is badly washed out.
+  washout_diameter: Diameter,
+  // Readings that are further apart than this leave the hole between them unmeasured.
+  max_gap: Length,
+}
+
+// Each number is the index of the reading that's wrong.
+pub type BadLog = out_of_order(Size) | outside_hole(Size) | too_wide(Size) | casing_too_deep
+
+BadLog is Shown {
+  fn text(self) -> Text {
+    match self {
+      :out_of_order(index) => "reading {index + 1} isn't deeper than the one before it"
+      :outside_hole(index) => "reading {index + 1} is above the surface or below the total depth"
+      :too_wide(index) => "reading {index + 1} is wider than 200 in"
+      :casing_too_deep => "the casing's shoe is below the total depth"
+    }
+  }
+}
+
+pub type Wall = sound(Diameter) | washed_out(Diameter) | unmeasured
+pub data Section { span: Span, wall: Wall }
+
+pub fn sections_of(hole: Hole, readings: [Reading]) -> List<Section> fails BadLog {
+  claim succeeds == hole.is_good_log(readings)
+  claim if succeeds { hole.is_described_by(result, readings) }
+
+  check_log(hole, readings)
+
+  var sections = List<Section>()
+  if hole.casing is some(casing) {
+    add_section(edit sections, 0, casing.shoe, :sound(casing.inside))
+  }
+
+  // The sections so far end at `top`, where the caliper found `above`.
+  var top = hole.shoe(), above: Wall? = none
+  for index, reading in readings {
+    invariant run_down_to(sections, top) and hole.shoe() <= top <= hole.total_depth
+    invariant every section in sections { hole.is_true(section, readings) }
+    invariant every done in readings[..index] { done.diameter <= 0 or done.depth <= top }
+    invariant if above is some(wall) {
+      any done in readings[..index] {
+        hole.is_of_rock(done) and done.depth == top and wall == hole.wall(done.diameter)
+      }
+    } else {
+      top == hole.shoe() and every done in readings[..index] { not hole.is_of_rock(done) }
+    }
+
+    if reading.diameter <= 0 { continue }
+
+    // Down to the shoe, the caliper only measures the casing, whose size is known.
+    if hole.casing is some(casing) and reading.depth <= casing.shoe { continue }
+
+    wall = hole.wall(reading.diameter)
+    hole.bridge(edit sections, top, reading.depth, above else wall, wall)
+    (top, above) = (reading.depth, wall)
+  }
+
+  last = above else :unmeasured
+  hole.bridge(edit sections, top, hole.total_depth, last, last)
+  sections
+}
+
+fn check_log(hole: Hole, readings: [Reading]) fails BadLog {
+  claim succeeds == hole.is_good_log(readings)
+
+  if hole.shoe() > hole.total_depth { fail :casing_too_deep }
+
+  var previous: Size? = none
+  for index, reading in readings {
+    invariant hole.is_good_log(readings[..index])
+    invariant if previous is some(at) { at < index and readings[at].diameter > 0 }
+    invariant every i in 0..index {
+      readings[i].diameter <= 0 or (previous is some(at) and i <= at)
+    }
+
+    if reading.diameter <= 0 { continue }
+    if Diameter.of(reading.diameter) is none { fail :too_wide(index) }
+    if not 0 <= reading.depth <= hole.total_depth { fail :outside_hole(index) }
+    if previous is some(at) and reading.depth <= readings[at].depth { fail :out_of_order(index) }
+    previous = index
+  }
+}
+
+// Returns where the open hole begins.
+fn Hole.shoe(self) -> Depth { @casing?.shoe else 0 }
+
+fn Hole.wall(self, diameter: Diameter) -> Wall {
+  if diameter > @washout_diameter { :washed_out(diameter) } else { :sound(diameter) }
+}
+
+// Adds the hole between two readings. Each stands for the half that's nearer to it, which gives the
+// same volume as the trapezoid rule.
+fn Hole.bridge(
+  self,
+  edit sections: List<Section>,
+  top: Depth,
+  bottom: Depth,
+  above: Wall,
+  below: Wall,
+) {
+  require top <= bottom
+
+  if bottom - top > @max_gap or above is :unmeasured {
+    add_section(edit sections, top, bottom, :unmeasured)
+    return
+  }
+
+  middle = Feet.units((top.units + bottom.units) / 2)
+  add_section(edit sections, top, middle, above)
+  add_section(edit sections, middle, bottom, below)
+}
+
+fn add_section(edit sections: List<Section>, top: Depth, bottom: Depth, wall: Wall) {
+  if top < bottom { sections.push(Section { span: Span { top, bottom }, wall }) }
+}
+
+// The rest of this file is the terms that the claims use.
+
+pub spec fn Hole.is_good_log(self, readings: [Reading]) -> Bool {
+  (@casing?.shoe else 0) <= @total_depth and every i in 0..readings.size {
+    readings[i].diameter <= 0
+      or (readings[i].diameter <= 200
+        and 0 <= readings[i].depth <= @total_depth
+        and every j in 0..i {
+          readings[j].diameter <= 0 or readings[j].depth < readings[i].depth
+        })
+  }
+}
+
+pub spec fn Hole.is_described_by(self, sections: [Section], readings: [Reading]) -> Bool {
+  run_down_to(sections, @total_depth) and every section in sections { @is_true(section, readings) }
+}
+
+// Whether the sections run in order from the surface to `depth`, with nothing left out.
+pub spec fn run_down_to(sections: [Section], depth: Feet) -> Bool {
+  if sections.size == 0 { return depth == 0 }
+
+  sections[0].span.top == 0
+    and sections[sections.size - 1].span.bottom == depth
+    and every i in 1..sections.size { sections[i - 1].span.bottom == sections[i].span.top }
+}
+
+// Whether the section says what the log does about its depths.
+pub spec fn Hole.is_true(self, section: Section, readings: [Reading]) -> Bool {
+  span = section.span
+  if @casing is some(casing) and span.top < casing.shoe {
+    return span.bottom == casing.shoe and section.wall == :sound(casing.inside)
+  }
+
+  match section.wall {
+    :unmeasured => @is_long_gap(span, readings) or every r in readings { not @is_of_rock(r) }
+    :sound(diameter) | :washed_out(diameter) => {
+      (section.wall is :washed_out(_)) == (diameter > @washout_diameter)
+        and any r in readings { r.diameter == diameter and @is_nearest(r, span, readings) }
+        and every gap: Span { not (@is_long_gap(gap, readings) and gap.overlaps(span)) }
+    }
+  }
+}
+
+// Whether the span is open hole, is too long to bridge, and has no reading between its ends.
+pub spec fn Hole.is_long_gap(self, span: Span, readings: [Reading]) -> Bool {
+  (@casing?.shoe else 0) <= span.top
+    and span.bottom <= @total_depth
+    and span.bottom - span.top > @max_gap
+    and every r in readings {
+      r.diameter <= 0 or r.depth <= span.top or r.depth >= span.bottom
+    }
+}
+
+spec fn Hole.is_of_rock(self, reading: Reading) -> Bool {
+  reading.diameter > 0 and (@casing is none or reading.depth > (@casing?.shoe else 0))
+}
+
+// Whether no other reading of the rock is nearer to any part of the span, to within 0.01 ft.
+spec fn Hole.is_nearest(self, reading: Reading, span: Span, readings: [Reading]) -> Bool {
+  @is_of_rock(reading) and every other in readings {
+    halfway = (other.depth.units + reading.depth.units) / 2
+    not @is_of_rock(other)
+      or other.depth == reading.depth
+      or if other.depth < reading.depth {
+        halfway <= span.top.units
+      } else {
+        halfway >= span.bottom.units
+      }
+  }
+}

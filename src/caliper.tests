@@ -1,0 +1,56 @@
+const open_hole = Hole { total_depth: 100, casing: none, washout_diameter: 12, max_gap: 20 }
+const cased_hole = Hole { ..open_hole, casing: Casing { shoe: 80, inside: 12.415 } }
+
+fn sections(hole: Hole, log: [(Feet, Inches)]) -> List<Section> {
+  sections_of(hole, log.map(((depth, diameter)) => Reading { depth, diameter }))
+}
+
+fn section(top: Depth, bottom: Depth, wall: Wall) -> Section {
+  Section { span: Span { top, bottom }, wall }
+}
+
+test "each depth has the nearest reading's diameter, out to the ends of the hole" {
+  expect sections(Hole { ..open_hole, total_depth: 30 }, [(5, 8.5), (20, 9)]) == [
+    section(0, 2.5, :sound(8.5)),
+    section(2.5, 5, :sound(8.5)),
+    section(5, 12.5, :sound(8.5)),
+    section(12.5, 20, :sound(9)),
+    section(20, 25, :sound(9)),
+    section(25, 30, :sound(9)),
+  ]
+}
+
+test "a gap is bridged up to the limit, and is unmeasured beyond it" {
+  expect sections(open_hole, [(30, 12), (50, 12.001), (70.01, 9)]) == [
+    section(0, 30, :unmeasured),
+    section(30, 40, :sound(12)),
+    section(40, 50, :washed_out(12.001)),
+    section(50, 70.01, :unmeasured),
+    section(70.01, 100, :unmeasured),
+  ]
+}
+
+test "a null reading is part of a gap" {
+  expect sections(open_hole, [(30, 9), (45, each(0, -999.25)), (60, 9)])
+    == sections(open_hole, [(30, 9), (60, 9)])
+}
+
+test "a log with no readings leaves even a short hole unmeasured" {
+  expect sections(Hole { ..open_hole, total_depth: 10 }, []) == [section(0, 10, :unmeasured)]
+}
+
+test "casing is sound however wide it is, and readings inside it are ignored" {
+  expect sections(cased_hole, [(10, 3), (80, 30), (100, 9)])
+    == [section(0, 80, :sound(12.415)), section(80, 90, :sound(9)), section(90, 100, :sound(9))]
+  expect sections(Hole { ..cased_hole, total_depth: 80 }, []) == [section(0, 80, :sound(12.415))]
+}
+
+test "a bad log is refused, with the reading that's wrong" {
+  hole = each(open_hole, cased_hole)
+  expect sections(hole, [(10, 9), (10, 9)]) fails :out_of_order(1)
+  expect sections(hole, [(10, 9), (11, 0), (9, 9)]) fails :out_of_order(2)
+  expect sections(hole, [(-0.01, 9)]) fails :outside_hole(0)
+  expect sections(hole, [(100, 9), (100.01, 9)]) fails :outside_hole(1)
+  expect sections(hole, [(10, 200), (11, 200.001)]) fails :too_wide(1)
+  expect sections(Hole { ..cased_hole, total_depth: 79.99 }, []) fails :casing_too_deep
+}
