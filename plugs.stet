@@ -2,3 +2,5 @@
 
 // A panic would end the C program that calls this, so none is allowed here or in src/.
 must not panic
+
+import ./src/well

@@ -1,0 +1,162 @@
+// A well's shape, with a running volume from the surface down.
+
+import ./caliper { BadLog, Hole, Reading, Section, Wall, run_down_to }
+import ./units { Barrels, Depth, Feet, HoleVolume, Length, Span, area, barrels }
+
+// Its fields are private, so C gets a handle. Nothing changes it once it's built.
+pub type Well {
+  pub readonly total_depth: Length,
+  pub readonly sections: List<Section>,
+  // The running volume: what the hole holds above each section.
+  volumes_above: List<HoleVolume>,
+  // The unmeasured sections, from the surface down.
+  pub readonly gaps: List<Span>,
+}
+  claim run_down_to(@sections, @total_depth)
+  claim @volumes_above.size == @sections.size
+  claim every i in 0..@sections.size {
+    @volumes_above[i] == @sections[..i].sum(s => whole_volume(s))
+  }
+  claim every i in 0..@sections.size {
+    @volumes_above[i] <= widest_area * @sections[i].span.top.units
+  }
+  claim @gaps == @sections.filter(s => s.wall is :unmeasured).map(s => s.span)
+
+// Builds a well from its caliper log, whose readings go from shallow to deep.
+export fn Well.new(hole: Hole, readings: [Reading]) -> Well fails BadLog {
+  claim succeeds == hole.is_good_log(readings)
+  claim if succeeds {
+    result.total_depth == hole.total_depth and hole.is_described_by(result.sections, readings)
+  }
+
+  sections = caliper.sections_of(hole, readings)
+  var volumes_above = List<HoleVolume>(), volume = 0
+  for index, section in sections {
+    invariant volume == sections[..index].sum(s => whole_volume(s))
+    invariant 0
+      <= volume
+      <= widest_area * if index == 0 { 0 } else { sections[index - 1].span.bottom.units }
+    invariant volumes_above.size == index
+    invariant every i in 0..index { volumes_above[i] <= widest_area * sections[i].span.top.units }
+    invariant every i in 0..index { volumes_above[i] == sections[..i].sum(s => whole_volume(s)) }
+
+    volumes_above.push(volume)
+    volume += wall_area(section.wall) * section.span.length().units
+  }
+
+  gaps = sections.filter(s => s.wall is :unmeasured).map(s => s.span)
+  Well { total_depth: hole.total_depth, sections, volumes_above, gaps }
+}
+
+// Each span in `unmeasured` is a whole stretch that the log misses.
+pub type NoVolume = below_bottom | unmeasured(List<Span>)
+
+// Returns what the empty hole holds between two depths, to the nearest 0.01 barrel.
+export fn Well.barrels_in(self, span: Span) -> Barrels fails NoVolume {
+  if span.bottom > @total_depth { fail :below_bottom }
+  gaps = @gaps_in(span)
+  if not gaps.is_empty() { fail :unmeasured(gaps) }
+
+  barrels(@volume(span.top, span.bottom), :half_up)
+}
+
+// Returns the unmeasured stretches that the span crosses.
+pub fn Well.gaps_in(self, span: Span) -> List<Span> {
+  claim result.is_empty() == @is_measured(span)
+  claim every gap: Span {
+    result.has(gap)
+      == (gap.overlaps(span) and @sections.has(Section { span: gap, wall: :unmeasured }))
+  }
+
+  @gaps.filter(gap => gap.overlaps(span))
+}
+
+// The answer only means something if there's no gap between the two depths.
+pub fn Well.volume(self, top: Depth, bottom: Depth) -> HoleVolume {
+  require top <= bottom <= @total_depth
+  claim result == @holds(top, bottom)
+
+  @volume_above(bottom) - @volume_above(top)
+}
+
+fn Well.volume_above(self, depth: Depth) -> HoleVolume {
+  require depth <= @total_depth
+  claim result == @sections.sum(s => part_above(s, depth))
+
+  at = @section_at(depth)
+  section = @sections[at]
+  part = wall_area(section.wall) * (depth - section.span.top).units
+  prove part == part_above(section, depth)
+  prove 0 <= part <= widest_area * (depth - section.span.top).units
+  proof sum_above(@sections, @total_depth, at, depth)
+  @volumes_above[at] + part
+}
+
+// Returns the index of the section that has this depth, or the upper one if two meet there.
+fn Well.section_at(self, depth: Depth) -> Size {
+  require depth <= @total_depth
+  claim result < @sections.size
+    and @sections[result].span.top <= depth <= @sections[result].span.bottom
+
+  @sections.partition_point(section => section.span.bottom < depth)
+}
+
+const widest_area = 40_000_000_000
+
+// A gap counts as the widest hole that there can be. So cement that rises into one stops there, and
+// a refusal names that gap and not the ones above it.
+fn wall_area(wall: Wall) -> Int {
+  claim 0 < result <= widest_area
+
+  match wall {
+    :sound(diameter) | :washed_out(diameter) => area(diameter)
+    :unmeasured => widest_area
+  }
+}
+
+// The rest of this file is the terms that the claims use.
+
+pub spec fn Well.is_measured(self, span: Span) -> Bool {
+  every section in @sections {
+    not (section.wall is :unmeasured and section.span.overlaps(span))
+  }
+}
+
+// The volume between two depths, added up section by section.
+pub spec fn Well.holds(self, top: Feet, bottom: Feet) -> Int {
+  @sections.sum(s => part_above(s, bottom)) - @sections.sum(s => part_above(s, top))
+}
+
+spec fn part_above(section: Section, depth: Feet) -> Int {
+  squared_diameter(section.wall)
+    * max(0, min(depth.units, section.span.bottom.units) - section.span.top.units)
+}
+
+spec fn whole_volume(section: Section) -> Int {
+  squared_diameter(section.wall) * (section.span.bottom.units - section.span.top.units)
+}
+
+spec fn squared_diameter(wall: Wall) -> Int {
+  match wall {
+    :sound(diameter) | :washed_out(diameter) => diameter.units * diameter.units
+    :unmeasured => widest_area
+  }
+}
+
+proof fn in_order(sections: [Section], depth: Feet) {
+  require run_down_to(sections, depth)
+  claim every j in 0..sections.size {
+    every i in 0..j { sections[i].span.bottom <= sections[j].span.top }
+  }
+}
+
+proof fn sum_above(sections: [Section], total_depth: Feet, at: Int, depth: Feet) {
+  require run_down_to(sections, total_depth), 0 <= at < sections.size
+  require sections[at].span.top <= depth <= sections[at].span.bottom
+  claim sections.sum(s => part_above(s, depth))
+    == sections[..at].sum(s => whole_volume(s)) + part_above(sections[at], depth)
+
+  in_order(sections, total_depth)
+  sum_same(sections[..at], s => part_above(s, depth), s => whole_volume(s))
+  prove sections[at + 1..].sum(s => part_above(s, depth)) == 0
+}
