@@ -71,6 +71,36 @@ pub fn Well.gaps_in(self, span: Span) -> List<Span> {
   @gaps.filter(gap => gap.overlaps(span))
 }
 
+// Returns as much of these depths as is inside the hole.
+pub fn Well.part(self, top: Feet, bottom: Feet) -> Span {
+  require top < bottom, top < @total_depth, bottom > 0
+
+  Span { top: max(top, 0), bottom: min(bottom, @total_depth) }
+}
+
+// Returns a section in the span that's washed out or unmeasured, if there is one.
+pub fn Well.flaw_in(self, span: Span) -> Span? {
+  require span.bottom <= @total_depth
+  claim (result is none) == @is_sound(span.top, span.bottom)
+  claim if result is some(flaw) {
+    flaw.overlaps(span)
+      and any section in @sections { section.span == flaw and section.wall is not :sound(_) }
+  }
+
+  proof in_order(@sections, @total_depth)
+  for at in @section_at(span.top)..@sections.size {
+    invariant every i in 0..at {
+      @sections[i].wall is :sound(_) or not @sections[i].span.overlaps(span)
+    }
+
+    section = @sections[at]
+    if section.span.top >= span.bottom { break }
+    if section.wall is not :sound(_) and section.span.overlaps(span) { return section.span }
+  }
+
+  none
+}
+
 // The answer only means something if there's no gap between the two depths.
 pub fn Well.volume(self, top: Depth, bottom: Depth) -> HoleVolume {
   require top <= bottom <= @total_depth
@@ -119,6 +149,12 @@ fn wall_area(wall: Wall) -> Int {
 pub spec fn Well.is_measured(self, span: Span) -> Bool {
   every section in @sections {
     not (section.wall is :unmeasured and section.span.overlaps(span))
+  }
+}
+
+pub spec fn Well.is_sound(self, top: Feet, bottom: Feet) -> Bool {
+  every section in @sections {
+    section.wall is :sound(_) or section.span.bottom <= top or section.span.top >= bottom
   }
 }
 

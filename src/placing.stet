@@ -1,0 +1,135 @@
+// Chooses where a plug's ends go, so that it covers its zone and seals against sound hole.
+
+import ./units { Depth, Feet, Length, Span }
+import ./well { Well }
+
+pub data Placing {
+  // How far a plug has to reach above and below its zone.
+  margin: Depth,
+  // The unbroken length of sound rock or casing that each end of a plug has to stand in. It lies
+  // outside the zone, so it also serves as the margin if it's longer.
+  seat: Length,
+  // How much further than that an end may move to find its seat.
+  max_shift: Depth,
+}
+
+// Returns the shortest plug that covers the zone and has both ends seated. An end that has no seat
+// within reach stays at the margin, since it may yet be merged into another plug.
+pub fn Placing.place(self, well: Well, zone: Span) -> Span {
+  require zone.bottom <= well.total_depth
+  claim @covers(well, result, zone) and result.bottom <= well.total_depth
+  claim @is_best_top(well, max(zone.top - max(@margin, @seat), 0), result.top)
+  claim @is_best_bottom(
+    well,
+    min(zone.bottom + max(@margin, @seat), well.total_depth),
+    result.bottom,
+  )
+
+  reach = max(@margin, @seat)
+  least = well.part(zone.top - reach, zone.bottom + reach)
+  Span { top: @top_from(well, least.top), bottom: @bottom_from(well, least.bottom) }
+}
+
+// Returns the depths that were searched in vain, if one of the plug's ends has no seat.
+pub fn Placing.missing_seat(self, well: Well, plug: Span) -> Span? {
+  require plug.bottom <= well.total_depth
+  claim (result is none) == @is_seated(well, plug)
+
+  if @flaw_at_top(well, plug.top) is not none {
+    return well.part(plug.top - @max_shift, plug.top + @seat)
+  }
+
+  if @flaw_at_bottom(well, plug.bottom) is not none {
+    return well.part(plug.bottom - @seat, plug.bottom + @max_shift)
+  }
+
+  none
+}
+
+// An end at the surface or on the bottom needs no seat, since there's no hole beyond it.
+fn Placing.flaw_at_top(self, well: Well, top: Depth) -> Span? {
+  require top < well.total_depth
+
+  if top == 0 { none } else { well.flaw_in(well.part(top, top + @seat)) }
+}
+
+fn Placing.flaw_at_bottom(self, well: Well, bottom: Length) -> Span? {
+  require bottom <= well.total_depth
+
+  if bottom == well.total_depth { none } else { well.flaw_in(well.part(bottom - @seat, bottom)) }
+}
+
+fn Placing.top_from(self, well: Well, start: Depth) -> Depth {
+  require start < well.total_depth
+  claim @is_best_top(well, start, result)
+
+  var top = start
+  while top >= start - @max_shift {
+    invariant 0 <= top <= start
+    invariant every depth: Depth { not (top < depth <= start and @is_top_seated(well, depth)) }
+    decreases top.units
+
+    flaw = @flaw_at_top(well, top) else return top
+    top = max(flaw.top - @seat, 0)
+  }
+
+  start
+}
+
+fn Placing.bottom_from(self, well: Well, start: Length) -> Depth {
+  require start <= well.total_depth
+  claim @is_best_bottom(well, start, result)
+
+  var bottom = start
+  while bottom <= start + @max_shift {
+    invariant start <= bottom <= well.total_depth
+    invariant every depth: Depth {
+      not (start <= depth < bottom and @is_bottom_seated(well, depth))
+    }
+
+    decreases (well.total_depth - bottom).units
+
+    flaw = @flaw_at_bottom(well, bottom) else return bottom
+    bottom = min(flaw.bottom + @seat, well.total_depth)
+  }
+
+  start
+}
+
+// The rest of this file is the terms that the claims use.
+
+// Whether the plug covers the zone and as much of its margin as is inside the hole.
+pub spec fn Placing.covers(self, well: Well, plug: Span, zone: Span) -> Bool {
+  plug.top <= max(zone.top - @margin, 0)
+    and plug.bottom >= min(zone.bottom + @margin, well.total_depth)
+}
+
+pub spec fn Placing.is_seated(self, well: Well, plug: Span) -> Bool {
+  @is_top_seated(well, plug.top) and @is_bottom_seated(well, plug.bottom)
+}
+
+spec fn Placing.is_top_seated(self, well: Well, top: Depth) -> Bool {
+  top == 0 or well.is_sound(top, top + @seat)
+}
+
+spec fn Placing.is_bottom_seated(self, well: Well, bottom: Depth) -> Bool {
+  bottom == well.total_depth or well.is_sound(bottom - @seat, bottom)
+}
+
+// Whether `top` is the nearest seat within reach of `start`, or is `start` because there's none.
+spec fn Placing.is_best_top(self, well: Well, start: Feet, top: Depth) -> Bool {
+  is_found = @is_top_seated(well, top)
+  start - @max_shift <= top <= start and (is_found or top == start) and every other: Depth {
+    if start - @max_shift <= other <= start and @is_top_seated(well, other) {
+      is_found and other <= top
+    }
+  }
+}
+
+spec fn Placing.is_best_bottom(self, well: Well, start: Feet, bottom: Depth) -> Bool {
+  is_found = @is_bottom_seated(well, bottom)
+  limit = min(start + @max_shift, well.total_depth)
+  start <= bottom <= limit and (is_found or bottom == start) and every other: Depth {
+    if start <= other <= limit and @is_bottom_seated(well, other) { is_found and bottom <= other }
+  }
+}

@@ -1,0 +1,19 @@
+// Wells for the other tests.
+
+import ./caliper { Hole, Reading }
+import ./units { Depth, Feet, Inches, Span }
+import ./well { Well }
+
+pub fn span(top: Depth, bottom: Depth) -> Span { Span { top, bottom } }
+
+// Returns 2000 ft of 8.5 in hole, with a reading in the middle of each foot. Each change gives some
+// feet another diameter, or takes their readings away if that's 0. Over 12 in is washed out, and
+// gaps of up to 10 ft are bridged.
+pub fn well_with(changes: [(Int, Int, Inches)]) -> Well {
+  var readings = List.filled_by(2000, foot => Reading { depth: Feet(foot) + 0.5, diameter: 8.5 })
+  for (top, bottom, diameter) in changes {
+    for foot in top..bottom { readings[foot].diameter = diameter }
+  }
+
+  Well(Hole { total_depth: 2000, casing: none, washout_diameter: 12, max_gap: 10 }, readings)
+}
