@@ -23,10 +23,15 @@ pub spec fn Cement.is_enough(self, sacks: Int, volume: Int) -> Bool {
     >= volume * (100 + @excess_percent) * 1000 * thread_numerator
 }
 
+// The whole threads of slurry that the sacks make.
+pub spec fn Cement.slurry_of(self, sacks: Int) -> Int {
+  sacks * @sack_yield.units * thread_denominator / (1000 * thread_numerator)
+}
+
 pub fn Cement.batch_for(self, volume: HoleVolume) -> Batch {
   // **Never short.** It's the fewest sacks that are enough.
   claim @is_enough(result.sacks, volume) and not @is_enough(result.sacks - 1, volume)
-  claim result.slurry >= volume
+  claim result.slurry == @slurry_of(result.sacks) and result.slurry >= volume
 
   // These are in thousandths of a cubic foot, times thread_denominator.
   thread = 1000 * thread_numerator

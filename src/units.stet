@@ -31,7 +31,7 @@ pub type HoleVolume = Int where 0 <= it <= 400_000_000_000_000_000
 
 // Returns the threads in each 0.01 ft of a round hole.
 pub fn area(diameter: Diameter) -> Int {
-  claim 0 < result <= 40_000_000_000
+  claim result == diameter.units * diameter.units and 0 < result <= 40_000_000_000
 
   diameter.units * diameter.units
 }
@@ -46,6 +46,10 @@ const cubic_inches_per_barrel: i128 = 9702
 const cubic_inches_per_cubic_foot: i128 = 1728
 
 pub fn barrels(volume: Volume, rounding: Round) -> Barrels {
+  claim if rounding is :floor {
+    fits_in(result.units, volume) and not fits_in(result.units + 1, volume)
+  }
+
   hundredths = i128(volume).mul_div(
     100 * thread_numerator * cubic_inches_per_cubic_foot,
     thread_denominator * cubic_inches_per_barrel,
@@ -53,4 +57,10 @@ pub fn barrels(volume: Volume, rounding: Round) -> Barrels {
   ) else never
 
   Barrels.units(Int(hundredths))
+}
+
+// Whether this many hundredths of a barrel are no more than the volume.
+pub spec fn fits_in(hundredths: Int, volume: Int) -> Bool {
+  hundredths * cubic_inches_per_barrel * thread_denominator
+    <= volume * 100 * cubic_inches_per_cubic_foot * thread_numerator
 }

@@ -1,0 +1,89 @@
+// Works out a balanced plug. The work pipe's open end hangs at the plug's bottom, and water pushes
+// the cement down until it's level inside and outside the pipe. The level falls as the pipe is
+// pulled out.
+
+import ./cement { Cement }
+import ./units { Barrels, Depth, Diameter, Feet, Span, Volume, area, barrels, fits_in }
+import ./well { Well }
+
+pub data Pipe { outside: Diameter, inside: Diameter } where inside < outside
+
+// The tops are where all of the slurry stands, including the excess, if the hole is as it was
+// measured.
+pub data Pumping {
+  sacks: Int,
+  slurry: Barrels,
+  top_pipe_in: Depth,
+  top_pipe_out: Depth,
+  // What to pump behind the cement. It's rounded down, since too much would wash into the plug.
+  water: Barrels,
+  // The part of the slurry that would overflow at the surface with the pipe in. Hold it back, and
+  // pour it as the pipe comes out.
+  top_up: Barrels,
+}
+
+// The answer only means something if the pipe fits, and the hole is measured up to `top_pipe_in`.
+pub fn balance(well: Well, plug: Span, pipe: Pipe, cement: Cement) -> Pumping {
+  require plug.bottom <= well.total_depth
+  claim result.is_right_for(well, plug, pipe, cement)
+
+  batch = cement.batch_for(well.volume(plug.top, plug.bottom))
+  steel = area(pipe.outside) - area(pipe.inside)
+  top_pipe_in = level(well, plug, steel, batch.slurry)
+  left_over = batch.slurry - room(well, top_pipe_in, plug.bottom, steel)
+
+  Pumping {
+    sacks: batch.sacks,
+    slurry: barrels(batch.slurry, :half_up),
+    top_pipe_in,
+    top_pipe_out: level(well, plug, 0, batch.slurry),
+    water: barrels(area(pipe.inside) * top_pipe_in.units, :floor),
+    top_up: barrels(max(left_over, 0), :half_up),
+  }
+}
+
+// The cross section of a pipe's wall, or 0 for no pipe.
+type Steel = Int where 0 <= it <= 40_000_000_000
+
+// Returns the depth that the slurry rises to from the plug's bottom, rounded toward the surface.
+fn level(well: Well, plug: Span, steel: Steel, slurry: Volume) -> Depth {
+  require plug.bottom <= well.total_depth
+  claim is_level(well, plug, steel, slurry, result)
+
+  Feet.units(
+    plug.top.units.partition_point(
+      top => room(well, Feet.units(top + 1), plug.bottom, steel) >= slurry
+    )
+  )
+}
+
+fn room(well: Well, top: Depth, bottom: Depth, steel: Steel) -> Int {
+  require top <= bottom <= well.total_depth
+
+  well.volume(top, bottom) - steel * (bottom - top).units
+}
+
+// The rest of this file is the terms that the claims use.
+
+pub spec fn Pumping.is_right_for(self, well: Well, plug: Span, pipe: Pipe, cement: Cement) -> Bool {
+  volume = well.holds(plug.top, plug.bottom)
+  slurry = cement.slurry_of(@sacks)
+  bore = pipe.inside.units * pipe.inside.units
+  steel = pipe.outside.units * pipe.outside.units - bore
+
+  cement.is_enough(@sacks, volume)
+    and not cement.is_enough(@sacks - 1, volume)
+    and slurry >= volume
+    and is_level(well, plug, steel, slurry, @top_pipe_in)
+    and is_level(well, plug, 0, slurry, @top_pipe_out)
+    and fits_in(@water.units, bore * @top_pipe_in.units)
+    and not fits_in(@water.units + 1, bore * @top_pipe_in.units)
+}
+
+// Whether the slurry fits below `top`, unless that's the surface, and doesn't fit 0.01 ft lower.
+spec fn is_level(well: Well, plug: Span, steel: Int, slurry: Int, top: Depth) -> Bool {
+  length = (plug.bottom - top).units
+  top <= plug.top
+    and (top == 0 or slurry <= well.holds(top, plug.bottom) - steel * length)
+    and (top == plug.top or slurry > well.holds(top + 0.01, plug.bottom) - steel * (length - 1))
+}
