@@ -1,6 +1,10 @@
-// Wells for the other tests.
+// Wells and a job for the other tests.
 
 import ./caliper { Hole, Reading }
+import ./cement { Cement }
+import ./placing { Placing }
+import ./pumping { Pipe }
+import ./row { Job }
 import ./units { Depth, Feet, Inches, Span }
 import ./well { Well }
 
@@ -16,4 +20,10 @@ pub fn well_with(changes: [(Int, Int, Inches)]) -> Well {
   }
 
   Well(Hole { total_depth: 2000, casing: none, washout_diameter: 12, max_gap: 10 }, readings)
+}
+
+pub const usual_job = Job {
+  pipe: Pipe { outside: 2.875, inside: 2.441 },
+  cement: Cement { sack_yield: 1.15, excess_percent: 0 },
+  placing: Placing { margin: 50, seat: 20, max_shift: 100 },
 }

@@ -1,7 +1,7 @@
 // A well's shape, with a running volume from the surface down.
 
 import ./caliper { BadLog, Hole, Reading, Section, Wall, run_down_to }
-import ./units { Barrels, Depth, Feet, HoleVolume, Length, Span, area, barrels }
+import ./units { Barrels, Depth, Diameter, Feet, HoleVolume, Length, Span, area, barrels }
 
 // Its fields are private, so C gets a handle. Nothing changes it once it's built.
 pub type Well {
@@ -63,10 +63,7 @@ export fn Well.barrels_in(self, span: Span) -> Barrels fails NoVolume {
 // Returns the unmeasured stretches that the span crosses.
 pub fn Well.gaps_in(self, span: Span) -> List<Span> {
   claim result.is_empty() == @is_measured(span)
-  claim every gap: Span {
-    result.has(gap)
-      == (gap.overlaps(span) and @sections.has(Section { span: gap, wall: :unmeasured }))
-  }
+  claim @are_gaps_in(result, span)
 
   @gaps.filter(gap => gap.overlaps(span))
 }
@@ -99,6 +96,17 @@ pub fn Well.flaw_in(self, span: Span) -> Span? {
   }
 
   none
+}
+
+// Returns how deep a pipe can be run before it meets measured hole that's no wider than it is.
+pub fn Well.clear_depth(self, pipe: Diameter) -> Depth {
+  claim every depth: Depth {
+    if depth <= @total_depth { (depth <= result) == @is_clear(pipe, depth) }
+  }
+
+  proof in_order(@sections, @total_depth)
+  tight = @sections.first_where(section => section.wall is :sound(d) | :washed_out(d) and d <= pipe)
+  tight?.span.top else @total_depth
 }
 
 // The answer only means something if there's no gap between the two depths.
@@ -152,9 +160,23 @@ pub spec fn Well.is_measured(self, span: Span) -> Bool {
   }
 }
 
+// Whether these are all the unmeasured sections that the span crosses, and no others.
+pub spec fn Well.are_gaps_in(self, gaps: [Span], span: Span) -> Bool {
+  every gap: Span {
+    gaps.has(gap)
+      == (gap.overlaps(span) and @sections.has(Section { span: gap, wall: :unmeasured }))
+  }
+}
+
 pub spec fn Well.is_sound(self, top: Feet, bottom: Feet) -> Bool {
   every section in @sections {
     section.wall is :sound(_) or section.span.bottom <= top or section.span.top >= bottom
+  }
+}
+
+pub spec fn Well.is_clear(self, pipe: Diameter, depth: Depth) -> Bool {
+  every section in @sections {
+    if section.span.top < depth and section.wall is :sound(d) | :washed_out(d) { d > pipe }
   }
 }
 
