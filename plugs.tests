@@ -1,0 +1,56 @@
+import ./src/cement { Cement }
+import ./src/sample { span, usual_job, well_with }
+
+fn plugs(rows: [Row]) -> List<Span> { rows.map(row => row.plug) }
+
+test "zones that are far apart get a plug each, deepest first" {
+  rows = plan(well_with([]), usual_job, [span(500, 600), span(1500, 1600), span(1050, 1150)])
+  expect plugs(rows) == [span(1450, 1650), span(1000, 1200), span(450, 650)]
+  expect rows.all(row => row.outcome is :planned(pumping) and pumping.sacks == 69)
+}
+
+test "no zones need no plugs" { expect plan(well_with([]), usual_job, []).is_empty() }
+
+test "plugs that overlap, touch, repeat or lie inside one another are merged" {
+  zones = [span(500, 600), span(1000, 1010), span(700, 800), span(500, 600), span(850, 1100)]
+  expect plugs(plan(well_with([]), usual_job, zones)) == [span(450, 1150)]
+}
+
+test "plugs that only overlap once they've moved past a washout are merged" {
+  zones = [span(500, 600), span(800, 900)]
+  expect plan(well_with([]), usual_job, zones).size == 2
+  expect plugs(plan(well_with([(640, 730, 20)]), usual_job, zones)) == [span(450, 950)]
+}
+
+test "a plug is merged with one that its spare cement would reach" {
+  // The lower plug is from 1000 to 1200 ft, and its cement sets at 957.77 ft.
+  job = Job { ..usual_job, cement: Cement { sack_yield: 1.15, excess_percent: 20 } }
+  well = well_with([])
+  expect plugs(plan(well, job, [span(1050, 1150), span(800, 907.76)]))
+    == [span(1000, 1200), span(750, 957.76)]
+  expect plugs(plan(well, job, [span(1050, 1150), span(800, 907.77)])) == [span(750, 1200)]
+}
+
+test "an end that's merged away needs no seat" {
+  rows = plan(well_with([(500, 1000, 20)]), usual_job, [span(500, 700), span(750, 1000)])
+  expect rows is [row] and row.plug == span(450, 1050) and row.outcome is :planned(_)
+}
+
+test "a refused plug keeps its row, and the others are still planned" {
+  rows = plan(well_with([(1100, 1120, 0)]), usual_job, [
+    span(500, 600),
+    span(1050, 1150),
+    span(1500, 1600),
+  ])
+  expect rows is [deep, _, shallow]
+    and deep.outcome is :planned(_)
+    and shallow.outcome is :planned(_)
+  expect rows[1]
+    == Row { plug: span(1000, 1200), outcome: :refused(:unmeasured([span(1099.5, 1120.5)])) }
+}
+
+test "a zone below the bottom fails the whole plan" {
+  expect plan(well_with([]), usual_job, [span(0, 2000), span(1900, 2000.01)]) fails BadZone {
+    index: 1,
+  }
+}
