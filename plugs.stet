@@ -14,6 +14,9 @@ BadZone is Shown {
   fn text(self) -> Text { "zone {@index + 1} goes below the total depth" }
 }
 
+// Returns the problem in words, counting zones from 1. Free it when you're done.
+export fn BadZone.message(self) -> Text { "{self}" }
+
 // Returns a row for each plug, deepest first, which is the order that they're set in. The zones can
 // be in any order, and can overlap. A plug that can't be set still has its row, which says why.
 export fn plan(well: Well, job: Job, zones: [Span]) -> List<Row> fails BadZone {

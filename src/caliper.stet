@@ -33,6 +33,9 @@ BadLog is Shown {
   }
 }
 
+// Returns the problem in words, counting readings from 1. Free it when you're done.
+export fn BadLog.message(self) -> Text { "{self}" }
+
 pub type Wall = sound(Diameter) | washed_out(Diameter) | unmeasured
 pub data Section { span: Span, wall: Wall }
 

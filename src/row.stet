@@ -9,7 +9,8 @@ import ./well { Well }
 pub data Job { pipe: Pipe, cement: Cement, placing: Placing }
 
 pub type Refusal =
-  // The long unmeasured stretches that the plug crosses, or that its cement would rise into.
+  // The long unmeasured stretches that the plug crosses, or else the one that its cement rises
+  // into.
   | unmeasured(List<Span>)
   // The depth at which the hole is first no wider than the work pipe.
   | too_tight(Depth)
@@ -27,6 +28,9 @@ Refusal is Shown {
   }
 }
 
+// Returns the reason in words, with its depths. Free it when you're done.
+export fn Refusal.message(self) -> Text { "{self}" }
+
 pub type Outcome = planned(Pumping) | refused(Refusal)
 pub data Row { plug: Span, outcome: Outcome }
 
@@ -43,8 +47,10 @@ pub fn Job.row_for(self, well: Well, clear_depth: Depth, plug: Span) -> Row {
   if @placing.missing_seat(well, plug) is some(searched) { return refuse(plug, :no_seat(searched)) }
 
   pumping = balance(well, plug, @pipe, @cement)
-  entered = well.gaps_in(Span { top: pumping.top_pipe_in, bottom: plug.bottom })
-  if not entered.is_empty() { return refuse(plug, :unmeasured(entered)) }
+
+  // Nobody knows how far cement gets once it's in a gap, so only the first that it meets is named.
+  column = Span { top: pumping.top_pipe_in, bottom: plug.bottom }
+  if well.gaps_in(column).last() is some(gap) { return refuse(plug, :unmeasured([gap])) }
 
   Row { plug, outcome: :planned(pumping) }
 }
@@ -66,16 +72,12 @@ pub spec fn Job.is_right(self, well: Well, row: Row) -> Bool {
         and well.is_clear(@pipe.outside, plug.bottom)
         and @placing.is_seated(well, plug)
     }
+    :refused(:unmeasured(gaps)) if not well.is_measured(plug) => well.are_gaps_in(gaps, plug)
     :refused(:unmeasured(gaps)) => {
-      not gaps.is_empty()
-        and if well.is_measured(plug) {
-          any pumping: Pumping {
-            pumping.is_right_for(well, plug, @pipe, @cement)
-              and well.are_gaps_in(gaps, Span { top: pumping.top_pipe_in, bottom: plug.bottom })
-          }
-        } else {
-          well.are_gaps_in(gaps, plug)
-        }
+      gaps.size == 1 and well.is_gap(gaps[0]) and any pumping: Pumping {
+        pumping.is_right_for(well, plug, @pipe, @cement)
+          and gaps[0].overlaps(Span { top: pumping.top_pipe_in, bottom: plug.bottom })
+      }
     }
     :refused(:too_tight(_)) =>
       well.is_measured(plug) and not well.is_clear(@pipe.outside, plug.bottom)

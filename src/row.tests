@@ -26,6 +26,13 @@ test "a plug is refused if its cement rises into a long gap, even only with the 
   expect refusal([(950, 960, 0), (980, 992, 0)]) == :unmeasured([span(979.5, 992.5)])
 }
 
+test "only the first gap that the cement meets is named, however much cement there is" {
+  well = well_with([(950, 960, 0), (980, 992, 0), (1100, 1150, 200)])
+  job = Job { ..usual_job, cement: Cement { sack_yield: 1.15, excess_percent: 100 } }
+  expect job.row_for(well, 2000, span(1000, 1200)).outcome
+    == :refused(:unmeasured([span(979.5, 992.5)]))
+}
+
 test "a plug is refused if the pipe can't get to its bottom" {
   expect refusal([(300, 301, 2.875), (400, 401, 2)]) == :too_tight(300)
   expect refusal([(1199, 1200, 2)]) == :too_tight(1199)

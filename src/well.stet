@@ -141,8 +141,8 @@ fn Well.section_at(self, depth: Depth) -> Size {
 
 const widest_area = 40_000_000_000
 
-// A gap counts as the widest hole that there can be. So cement that rises into one stops there, and
-// a refusal names that gap and not the ones above it.
+// A gap counts as the widest hole that there can be, so that the search for a cement top finds more
+// room with every step up. No volume or top that rests on this is ever given to a caller.
 fn wall_area(wall: Wall) -> Int {
   claim 0 < result <= widest_area
 
@@ -162,10 +162,11 @@ pub spec fn Well.is_measured(self, span: Span) -> Bool {
 
 // Whether these are all the unmeasured sections that the span crosses, and no others.
 pub spec fn Well.are_gaps_in(self, gaps: [Span], span: Span) -> Bool {
-  every gap: Span {
-    gaps.has(gap)
-      == (gap.overlaps(span) and @sections.has(Section { span: gap, wall: :unmeasured }))
-  }
+  every gap: Span { gaps.has(gap) == (@is_gap(gap) and gap.overlaps(span)) }
+}
+
+pub spec fn Well.is_gap(self, span: Span) -> Bool {
+  @sections.has(Section { span, wall: :unmeasured })
 }
 
 pub spec fn Well.is_sound(self, top: Feet, bottom: Feet) -> Bool {

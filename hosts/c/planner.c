@@ -1,0 +1,111 @@
+// A small job planner. It keeps the paperwork for one well, and prints the library's table of plugs.
+#include <stdio.h>
+#include "plugs.h"
+
+// The library counts hundredths of a foot or a barrel, and thousandths of an inch or a cubic foot.
+#define FEET(x) ((plugs_Decimal2)((x) * 100 + 0.5))
+#define INCHES(x) ((plugs_Decimal3)((x) * 1000 + 0.5))
+#define CUBIC_FEET(x) INCHES(x)
+#define COUNT(array) (sizeof(array) / sizeof *(array))
+
+static const plugs_Hole hole = {
+  .total_depth = FEET(2000),
+  .casing = {.is_some = true, .value = {.shoe = FEET(600), .inside = INCHES(8.921)}},
+  .washout_diameter = INCHES(12),
+  .max_gap = FEET(100),
+};
+
+// A real log has a reading every few inches, and a max_gap of a few feet.
+static const plugs_Reading readings[] = {
+  {FEET(610), INCHES(9.4)},   {FEET(650), INCHES(8.9)},   {FEET(700), INCHES(8.6)},
+  {FEET(750), INCHES(8.6)},   {FEET(800), INCHES(8.7)},   {FEET(850), INCHES(8.5)},
+  {FEET(900), 0},             {FEET(950), 0},             {FEET(1000), INCHES(8.8)},
+  {FEET(1050), INCHES(8.6)},  {FEET(1100), INCHES(8.5)},  {FEET(1150), 0},
+  {FEET(1200), INCHES(8.7)},  {FEET(1250), INCHES(8.6)},  {FEET(1300), INCHES(8.9)},
+  {FEET(1350), INCHES(9.8)},  {FEET(1400), INCHES(16.2)}, {FEET(1450), INCHES(10.4)},
+  {FEET(1500), INCHES(9.1)},  {FEET(1550), INCHES(8.7)},  {FEET(1600), INCHES(8.5)},
+  {FEET(1650), INCHES(8.6)},  {FEET(1700), INCHES(8.8)},  {FEET(1750), INCHES(8.5)},
+  {FEET(1800), INCHES(8.5)},  {FEET(1850), INCHES(8.6)},  {FEET(1900), INCHES(8.5)},
+  {FEET(1950), INCHES(8.5)},
+};
+
+static const plugs_Job job = {
+  .pipe = {.outside = INCHES(2.875), .inside = INCHES(2.441)},
+  .cement = {.sack_yield = CUBIC_FEET(1.15), .excess_percent = 10},
+  .placing = {.margin = FEET(50), .seat = FEET(20), .max_shift = FEET(100)},
+};
+
+static const char *const zone_names[] = {"surface", "casing shoe", "brine", "gas", "oil"};
+static const plugs_Span zones[] = {
+  {.top = FEET(0), .bottom = FEET(10)},
+  {.top = FEET(590), .bottom = FEET(610)},
+  {.top = FEET(980), .bottom = FEET(1020)},
+  {.top = FEET(1460), .bottom = FEET(1520)},
+  {.top = FEET(1600), .bottom = FEET(1680)},
+};
+
+static void print_message(FILE *to, const char *lead, plugs_Text message) {
+  fprintf(to, "%s%.*s", lead, (int)message.size, message.data);
+  plugs_drop_Text(&message);
+}
+
+static void print_row(const plugs_Row *row) {
+  printf("%8.2f %8.2f", row->plug.top / 100.0, row->plug.bottom / 100.0);
+  if (row->outcome.kind == plugs_Outcome_planned) {
+    const plugs_Pumping *p = &row->outcome.planned;
+    printf(" %6lld %7.2f %8.2f %8.2f %6.2f %7.2f", (long long)p->sacks, p->slurry / 100.0,
+           p->top_pipe_in / 100.0, p->top_pipe_out / 100.0, p->water / 100.0, p->top_up / 100.0);
+  } else {
+    printf(" %-47s", " REFUSED");
+  }
+
+  const char *separator = "  ";
+  for (size_t i = 0; i < COUNT(zones); i++) {
+    if (zones[i].top < row->plug.top || zones[i].bottom > row->plug.bottom) continue;
+    printf("%s%s", separator, zone_names[i]);
+    separator = ", ";
+  }
+
+  if (row->outcome.kind == plugs_Outcome_refused) {
+    print_message(stdout, "\n                   ", plugs_Refusal_message(&row->outcome.refused));
+  }
+  putchar('\n');
+}
+
+// Returns whether there's a table. A number that's out of range makes a plugs_try_ function give a
+// status, where the plain function would abort.
+static bool print_plan(const plugs_Well *well) {
+  plugs_RowListOrBadZone table;
+  if (plugs_try_plan(NULL, well, &job, (plugs_SpanSlice){zones, COUNT(zones)}, &table) != plugs_RETURNED) {
+    fprintf(stderr, "Bad job: %s\n", plugs_stopped());
+    return false;
+  }
+  if (table.kind == plugs_RowListOrBadZone_failed) {
+    print_message(stderr, "Bad job: ", plugs_BadZone_message(&table.failed));
+    fputc('\n', stderr);
+    return false;
+  }
+
+  puts("     top   bottom  sacks  slurry  pipe in pipe out  water  top up  zones");
+  puts("      ft       ft            bbl       ft       ft    bbl     bbl");
+  for (size_t i = 0; i < table.ok.size; i++) print_row(&table.ok.data[i]);
+  plugs_drop_RowList(&table.ok);
+  return true;
+}
+
+int main(void) {
+  plugs_WellOrBadLog well;
+  if (plugs_try_Well_new(NULL, &hole, (plugs_ReadingSlice){readings, COUNT(readings)}, &well) != plugs_RETURNED) {
+    fprintf(stderr, "Bad hole: %s\n", plugs_stopped());
+    return 1;
+  }
+  if (well.kind == plugs_WellOrBadLog_failed) {
+    print_message(stderr, "Bad log: ", plugs_BadLog_message(&well.failed));
+    fputc('\n', stderr);
+    return 1;
+  }
+
+  bool has_table = print_plan(&well.ok);
+  plugs_drop_Well(&well.ok);
+  return has_table ? 0 : 1;
+}

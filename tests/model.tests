@@ -1,0 +1,200 @@
+// Compares whole plans with a slow, plain model that looks at every 0.01 ft of the hole, works in
+// floating point, and calls none of the library's code. Its wells are only a few feet deep, and are
+// wide so that they still hold some barrels.
+
+import math { pi }
+import random
+import ../plugs { plan }
+import ../src/caliper { Casing, Hole, Reading }
+import ../src/cement { Cement, CubicFeet }
+import ../src/placing { Placing }
+import ../src/pumping { Pipe, Pumping }
+import ../src/row { Job, Outcome, Row }
+import ../src/units { Barrels, Feet, Inches, Span }
+import ../src/well { Well }
+
+// The model's depths are all in hundredths of a foot, and a cell is one of those.
+type Cell = measured(Inches, Bool) | missing(Span)
+type Model { cells: List<Cell>, job: Job }
+
+fn span(top: Int, bottom: Int) -> Span { Span { top: Feet.units(top), bottom: Feet.units(bottom) } }
+
+fn cell_at(at: Int, hole: Hole, log: [Reading]) -> Cell {
+  shoe = hole.casing?.shoe.units else 0
+  if hole.casing is some(casing) and at < shoe { return :measured(casing.inside, true) }
+
+  rock = log.filter(r => r.diameter > 0 and (hole.casing is none or r.depth.units > shoe))
+  top = rock.last_where(r => r.depth.units <= at)?.depth.units else shoe
+  bottom = rock.first_where(r => r.depth.units > at)?.depth.units else hole.total_depth.units
+  if bottom - top > hole.max_gap.units { return :missing(span(top, bottom)) }
+
+  // The deeper reading wins a tie.
+  nearest = rock.min_by(r => ((2 * r.depth.units - (2 * at + 1)).abs(), -r.depth.units))
+    else return :missing(span(top, bottom))
+  :measured(nearest.diameter, nearest.diameter <= hole.washout_diameter)
+}
+
+fn Model.is_sound(self, top: Int, bottom: Int) -> Bool {
+  @cells[top..bottom].all(cell => cell is :measured(_, true))
+}
+
+fn Model.seats_top(self, top: Int) -> Bool {
+  top == 0 or @is_sound(top, top + @job.placing.seat.units)
+}
+
+fn Model.seats_bottom(self, bottom: Int) -> Bool {
+  bottom == @cells.size or @is_sound(bottom - @job.placing.seat.units, bottom)
+}
+
+fn Model.place(self, zone: Span) -> Span {
+  reach = max(@job.placing.margin, @job.placing.seat).units
+  top = max(zone.top.units - reach, 0)
+  bottom = min(zone.bottom.units + reach, @cells.size)
+  shifts = List.filled_by(@job.placing.max_shift.units + 1, shift => shift)
+  up = shifts.first_where(shift => @seats_top(top - shift)) else 0
+  down = shifts.first_where(shift => @seats_bottom(bottom + shift)) else 0
+  span(top - up, bottom + down)
+}
+
+fn cubic_feet_per_cell(diameter: Inches) -> F64 { pi / 4.0 * (F64(diameter) / 12.0).powi(2) * 0.01 }
+
+fn to_barrels(cubic_feet: F64, rounding: Round) -> Barrels {
+  Barrels.from_float(cubic_feet * 1728.0 / 231.0 / 42.0, rounding) else panic("it's small")
+}
+
+// Pours the slurry in from the bottom, and returns where it stops and how much is left.
+fn Model.pour(self, bottom: Int, slurry: F64, steel: F64) -> (Int, F64) {
+  var top = bottom, left = slurry
+  while left > 0.0 and top > 0 {
+    top -= 1
+    :measured(diameter, _) = @cells[top] else break
+    left -= cubic_feet_per_cell(diameter) - steel
+  }
+
+  (top, max(left, 0.0))
+}
+
+fn Model.outcome(self, plug: Span) -> Outcome {
+  (top, bottom) = (plug.top.units, plug.bottom.units)
+  var gaps = List<Span>(), volume = 0.0
+  for cell in @cells[top..bottom] {
+    match cell {
+      :measured(diameter, _) => volume += cubic_feet_per_cell(diameter)
+      :missing(gap) => gaps.push_unique(gap)
+    }
+  }
+
+  if not gaps.is_empty() { return :refused(:unmeasured(gaps)) }
+
+  pipe = @job.pipe
+  tight = @cells[..bottom].find_where(cell => cell is :measured(d, _) and d <= pipe.outside)
+  if tight is some(at) { return :refused(:too_tight(Feet.units(at))) }
+
+  (seat, shift) = (@job.placing.seat.units, @job.placing.max_shift.units)
+  if not @seats_top(top) {
+    return :refused(:no_seat(span(max(top - shift, 0), top + seat)))
+  }
+
+  if not @seats_bottom(bottom) {
+    return :refused(:no_seat(span(bottom - seat, min(bottom + shift, @cells.size))))
+  }
+
+  sack = F64(@job.cement.sack_yield)
+  sacks = (volume * (1.0 + F64(@job.cement.excess_percent) / 100.0) / sack).ceil()
+  bore = cubic_feet_per_cell(pipe.inside)
+  (top_in, left) = @pour(bottom, sacks * sack, cubic_feet_per_cell(pipe.outside) - bore)
+  if @cells[top_in] is :missing(gap) { return :refused(:unmeasured([gap])) }
+
+  :planned(Pumping {
+    sacks: sacks.to_int() else panic("it's small"),
+    slurry: to_barrels(sacks * sack, :half_up),
+    top_pipe_in: Feet.units(top_in),
+    top_pipe_out: Feet.units(@pour(bottom, sacks * sack, 0.0).0),
+    water: to_barrels(bore * F64(top_in), :floor),
+    top_up: to_barrels(left, :half_up),
+  })
+}
+
+// Merges the deepest two plugs that meet, until no two do.
+fn Model.plan(self, zones: [Span]) -> List<Row> {
+  var spans = zones.map(zone => @place(zone)).sorted_by(plug => -plug.bottom), upper = 1
+  while upper < spans.size {
+    lower = spans[upper - 1]
+    reach = if @outcome(lower) is :planned(pumping) { pumping.top_pipe_out } else { lower.top }
+    if spans[upper].bottom < reach {
+      upper += 1
+    } else {
+      spans[upper - 1] = Span { top: min(spans.remove(upper).top, lower.top), bottom: lower.bottom }
+      upper = 1
+    }
+  }
+
+  spans.map(plug => Row { plug, outcome: @outcome(plug) })
+}
+
+fn random_log(edit rng: random.Rng, depth: Int) -> List<Reading> {
+  var log = List<Reading>(), at = rng.below(3)
+  while at <= depth {
+    diameter = match rng.below(200) {
+      0 => 40_000
+      1..=10 => -999_250
+      11..=30 => 100_000 + 20_000 * rng.below(6)
+      else => 60_000 + rng.below(40_000)
+    }
+
+    log.push(Reading { depth: Feet.units(at), diameter: Inches.units(diameter) })
+    at += 1 + rng.below(if rng.below(40) == 0 { 30 } else { 6 })
+  }
+
+  log
+}
+
+// Plans a random job both ways, and returns its rows.
+fn compare(seed: u64) -> List<Row> {
+  var rng = random.new(seed)
+  depth = 1 + rng.below(400)
+  casing = Casing { shoe: Feet.units(1 + rng.below(depth)), inside: 110 }
+  hole = Hole {
+    total_depth: Feet.units(depth),
+    casing: if rng.below(3) == 0 { casing } else { none },
+    washout_diameter: 100,
+    max_gap: Feet.units(4 + rng.below(20)),
+  }
+
+  job = Job {
+    pipe: Pipe { outside: 40, inside: Inches(10 + rng.below(30)) },
+    cement: Cement {
+      sack_yield: CubicFeet.units(1 + rng.below(2000)),
+      excess_percent: 25 * rng.below(4),
+    },
+    placing: Placing {
+      margin: Feet.units(rng.below(12)),
+      seat: Feet.units(1 + rng.below(10)),
+      max_shift: Feet.units(rng.below(20)),
+    },
+  }
+
+  log = random_log(edit rng, depth)
+  zones = List.filled_by(rng.below(7), _ => {
+    top = rng.below(depth)
+    span(top, min(top + 1 + rng.below(25), depth))
+  })
+
+  rows = plan(Well(hole, log), job, zones)
+  expect rows
+    == Model { cells: List.filled_by(depth, at => cell_at(at, hole, log)), job }.plan(zones)
+  rows
+}
+
+test "a plan agrees with the model" (seed: u64) { _ = compare(seed) }
+
+test "the random jobs have every kind of outcome" {
+  var outcomes = List<Outcome>()
+  for seed in 0..300 { outcomes.append(compare(u64(seed)).map(row => row.outcome)) }
+
+  expect outcomes.count(outcome => outcome is :planned(pumping) and pumping.water > 0) >= 100
+  expect outcomes.count(outcome => outcome is :planned(pumping) and pumping.top_up > 0) >= 10
+  expect outcomes.count(outcome => outcome is :refused(:unmeasured(_))) >= 10
+  expect outcomes.count(outcome => outcome is :refused(:too_tight(_))) >= 10
+  expect outcomes.count(outcome => outcome is :refused(:no_seat(_))) >= 10
+}
