@@ -12,3 +12,6 @@ compile() {
 compile planner
 dist/planner > dist/planner.txt
 diff hosts/c/planner.txt dist/planner.txt
+
+compile tests
+dist/tests

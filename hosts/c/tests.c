@@ -1,0 +1,145 @@
+// Tests what only a caller in C can see: bad arguments, threads, and a log of the largest size.
+#include <pthread.h>
+#include <stdio.h>
+#include <stdlib.h>
+#include <string.h>
+#include "plugs.h"
+
+#define EXPECT(condition) \
+  do { if (!(condition)) { fprintf(stderr, "tests.c:%d: failed: %s\n", __LINE__, #condition); exit(1); } } while (0)
+
+enum { FOOT = 100, THREADS = 4 };
+
+static const plugs_Hole usual_hole = {.total_depth = 2000 * FOOT, .washout_diameter = 12000, .max_gap = 1000 * FOOT};
+static const plugs_Reading usual_log[] = {{0, 8500}, {500 * FOOT, -999250}, {1000 * FOOT, 8500}, {1500 * FOOT, 8500}};
+static const plugs_Span usual_zone = {.top = 1050 * FOOT, .bottom = 1150 * FOOT};
+static const plugs_Job usual_job = {
+  .pipe = {.outside = 2875, .inside = 2441},
+  .cement = {.sack_yield = 1150, .excess_percent = 0},
+  .placing = {.margin = 50 * FOOT, .seat = 20 * FOOT, .max_shift = 100 * FOOT},
+};
+
+static plugs_Well build(plugs_Hole hole, const plugs_Reading *readings, size_t count) {
+  plugs_WellOrBadLog well = plugs_Well_new(&hole, (plugs_ReadingSlice){readings, count});
+  EXPECT(well.kind == plugs_WellOrBadLog_ok);
+  return well.ok;
+}
+
+static plugs_RowList plan(const plugs_Well *well, plugs_Job job, const plugs_Span *zones, size_t count) {
+  plugs_RowListOrBadZone table = plugs_plan(well, &job, (plugs_SpanSlice){zones, count});
+  EXPECT(table.kind == plugs_RowListOrBadZone_ok);
+  return table.ok;
+}
+
+static bool says(plugs_Text message, const char *words) {
+  bool is_same = message.size == strlen(words) && memcmp(message.data, words, message.size) == 0;
+  plugs_drop_Text(&message);
+  return is_same;
+}
+
+static void expect_usual_plan(const plugs_Well *well) {
+  plugs_RowList rows = plan(well, usual_job, &usual_zone, 1);
+  EXPECT(rows.size == 1 && rows.data[0].outcome.kind == plugs_Outcome_planned);
+  plugs_Pumping pumping = rows.data[0].outcome.planned;
+  EXPECT(pumping.sacks == 69 && pumping.top_pipe_in == 99199 && pumping.top_pipe_out == 99863 && pumping.water == 574);
+  plugs_drop_RowList(&rows);
+}
+
+static void test_failures_name_what_is_wrong(const plugs_Well *well) {
+  plugs_Reading backward[] = {{200, 8500}, {100, 8500}};
+  plugs_WellOrBadLog bad = plugs_Well_new(&usual_hole, (plugs_ReadingSlice){backward, 2});
+  EXPECT(bad.kind == plugs_WellOrBadLog_failed && bad.failed.kind == plugs_BadLog_out_of_order);
+  EXPECT(bad.failed.out_of_order == 1);
+  EXPECT(says(plugs_BadLog_message(&bad.failed), "reading 2 isn't deeper than the one before it"));
+
+  plugs_Span deep = {.top = 0, .bottom = 2001 * FOOT};
+  plugs_RowListOrBadZone table = plugs_plan(well, &usual_job, (plugs_SpanSlice){&deep, 1});
+  EXPECT(table.kind == plugs_RowListOrBadZone_failed);
+  EXPECT(says(plugs_BadZone_message(&table.failed), "zone 1 goes below the total depth"));
+}
+
+static void test_an_empty_log_is_one_gap(void) {
+  plugs_Well well = build(usual_hole, NULL, 0);
+  plugs_RowList rows = plan(&well, usual_job, &usual_zone, 1);
+  EXPECT(rows.size == 1 && rows.data[0].outcome.kind == plugs_Outcome_refused);
+  plugs_Refusal *refusal = &rows.data[0].outcome.refused;
+  EXPECT(refusal->kind == plugs_Refusal_unmeasured && refusal->unmeasured.size == 1);
+  EXPECT(refusal->unmeasured.data[0].top == 0 && refusal->unmeasured.data[0].bottom == 2000 * FOOT);
+  plugs_drop_RowList(&rows);
+  plugs_drop_Well(&well);
+}
+
+static bool is_rejected(const plugs_Well *well, plugs_Job job, plugs_Span zone) {
+  plugs_RowListOrBadZone table;
+  return plugs_try_plan(NULL, well, &job, (plugs_SpanSlice){&zone, 1}, &table) != plugs_RETURNED;
+}
+
+static void test_numbers_out_of_range_are_rejected(const plugs_Well *well) {
+  plugs_Job jobs[] = {usual_job, usual_job, usual_job, usual_job, usual_job};
+  jobs[0].pipe.inside = jobs[0].pipe.outside;
+  jobs[1].cement.sack_yield = 0;
+  jobs[2].cement.excess_percent = -1;
+  jobs[3].placing.margin = -1;
+  jobs[4].placing.seat = 0;
+  for (size_t i = 0; i < sizeof jobs / sizeof *jobs; i++) EXPECT(is_rejected(well, jobs[i], usual_zone));
+  EXPECT(is_rejected(well, usual_job, (plugs_Span){.top = 200, .bottom = 100}));
+  EXPECT(is_rejected(well, usual_job, (plugs_Span){.top = INT64_MIN, .bottom = INT64_MAX}));
+
+  plugs_WellOrBadLog unused;
+  EXPECT(plugs_try_Well_new(NULL, &(plugs_Hole){0}, (plugs_ReadingSlice){usual_log, 4}, &unused) != plugs_RETURNED);
+
+  expect_usual_plan(well);  // The well is still good.
+}
+
+static void *plan_repeatedly(void *well) {
+  for (int i = 0; i < 2000; i++) expect_usual_plan(well);
+  return NULL;
+}
+
+static void test_threads_can_share_a_well(plugs_Well *well) {
+  pthread_t threads[THREADS];
+  for (int i = 0; i < THREADS; i++) EXPECT(pthread_create(&threads[i], NULL, plan_repeatedly, well) == 0);
+  for (int i = 0; i < THREADS; i++) EXPECT(pthread_join(threads[i], NULL) == 0);
+}
+
+// The deepest and widest hole, with a reading at every depth that there is.
+static void test_the_largest_log(void) {
+  enum { DEPTH = 100000 * FOOT, ZONES = 10000 };
+  plugs_Reading *readings = malloc((DEPTH + 1) * sizeof *readings);
+  EXPECT(readings);
+  for (int at = 0; at <= DEPTH; at++) readings[at] = (plugs_Reading){.depth = at, .diameter = 200000};
+  plugs_Well well = build((plugs_Hole){.total_depth = DEPTH, .washout_diameter = 200000, .max_gap = 1}, readings, DEPTH + 1);
+  free(readings);
+
+  plugs_Decimal2OrNoVolume volume = plugs_Well_barrels_in(&well, &(plugs_Span){.top = 0, .bottom = DEPTH});
+  EXPECT(volume.kind == plugs_Decimal2OrNoVolume_ok && volume.ok == 388570520);
+
+  static plugs_Span zones[ZONES];
+  for (int i = 0; i < ZONES; i++) zones[i] = (plugs_Span){.top = (10 * i + 4) * FOOT, .bottom = (10 * i + 6) * FOOT};
+
+  plugs_Job job = usual_job;
+  job.placing = (plugs_Placing){.margin = FOOT, .seat = FOOT, .max_shift = 0};
+  plugs_RowList rows = plan(&well, job, zones, ZONES);
+  EXPECT(rows.size == ZONES);
+  for (int i = 0; i < ZONES; i++) EXPECT(rows.data[i].outcome.kind == plugs_Outcome_planned && rows.data[i].outcome.planned.sacks == 759);
+  plugs_drop_RowList(&rows);
+
+  // With the usual margin they all merge, and this cement takes the most sacks that there can be.
+  job = usual_job;
+  job.cement = (plugs_Cement){.sack_yield = 1, .excess_percent = 1000};
+  rows = plan(&well, job, zones, ZONES);
+  EXPECT(rows.size == 1 && rows.data[0].plug.top == 0 && rows.data[0].plug.bottom == DEPTH);
+  EXPECT(rows.data[0].outcome.kind == plugs_Outcome_planned && rows.data[0].outcome.planned.sacks == 239982772181);
+  plugs_drop_RowList(&rows);
+  plugs_drop_Well(&well);
+}
+
+int main(void) {
+  plugs_Well well = build(usual_hole, usual_log, 4);
+  test_failures_name_what_is_wrong(&well);
+  test_an_empty_log_is_one_gap();
+  test_numbers_out_of_range_are_rejected(&well);
+  test_threads_can_share_a_well(&well);
+  plugs_drop_Well(&well);
+  test_the_largest_log();
+}
