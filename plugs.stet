@@ -20,6 +20,7 @@ export fn BadZone.message(self) -> Text { "{self}" }
 // Returns a row for each plug, deepest first, which is the order that they're set in. The zones can
 // be in any order, and can overlap. A plug that can't be set still has its row, which says why.
 export fn plan(well: Well, job: Job, zones: [Span]) -> List<Row> fails BadZone {
+  claim terminates
   claim fails == zones.any(zone => zone.bottom > well.total_depth)
 
   // **Coverage.**

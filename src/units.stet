@@ -20,7 +20,11 @@ Span is Shown {
 pub fn Span.length(self) -> Feet { @bottom - @top }
 
 // Two spans that only touch don't overlap.
-pub fn Span.overlaps(self, other: Span) -> Bool { @top < other.bottom and other.top < @bottom }
+pub fn Span.overlaps(self, other: Span) -> Bool {
+  claim result == (max(@top, other.top) < min(@bottom, other.bottom))
+
+  @top < other.bottom and other.top < @bottom
+}
 
 // A volume counts threads, which are cylinders 0.001 in across and 0.01 ft long. Any round hole
 // holds a whole number of them, so pi comes in only once, when the total becomes barrels or sacks.

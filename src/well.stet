@@ -24,6 +24,7 @@ pub type Well {
 
 // Builds a well from its caliper log, whose readings go from shallow to deep.
 export fn Well.new(hole: Hole, readings: [Reading]) -> Well fails BadLog {
+  claim terminates
   claim succeeds == hole.is_good_log(readings)
   claim if succeeds {
     result.total_depth == hole.total_depth and hole.is_described_by(result.sections, readings)
@@ -53,6 +54,8 @@ pub type NoVolume = below_bottom | unmeasured(List<Span>)
 
 // Returns what the empty hole holds between two depths, to the nearest 0.01 barrel.
 export fn Well.barrels_in(self, span: Span) -> Barrels fails NoVolume {
+  claim succeeds == (span.bottom <= @total_depth and @is_measured(span))
+
   if span.bottom > @total_depth { fail :below_bottom }
   gaps = @gaps_in(span)
   if not gaps.is_empty() { fail :unmeasured(gaps) }
