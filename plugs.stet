@@ -62,10 +62,12 @@ fn merge(well: Well, job: Job, places: [Span]) -> List<Row> {
   clear_depth = well.clear_depth(job.pipe.outside)
   var rows = List<Row>()
   for at, place in places {
+    // A merge only makes the last plug longer, so what was covered stays covered.
     invariant every done in places[..at] {
       any row in rows { contains(row.plug, done) }
     }
 
+    // A merge keeps the lower bottom, so the merged plug stays clear of the rows below it.
     invariant are_apart(rows)
     invariant every row in rows {
       job.is_right(well, row) and row.plug.bottom <= well.total_depth

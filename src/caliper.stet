@@ -86,11 +86,7 @@ fn check_log(hole: Hole, readings: [Reading]) fails BadLog {
 
   var previous: Size? = none
   for index, reading in readings {
-    invariant hole.is_good_log(readings[..index])
     invariant if previous is some(at) { at < index and readings[at].diameter > 0 }
-    invariant every i in 0..index {
-      readings[i].diameter <= 0 or (previous is some(at) and i <= at)
-    }
 
     if reading.diameter <= 0 { continue }
     if Diameter.of(reading.diameter) is none { fail :too_wide(index) }

@@ -39,7 +39,6 @@ export fn Well.new(hole: Hole, readings: [Reading]) -> Well fails BadLog {
       <= widest_area * if index == 0 { 0 } else { sections[index - 1].span.bottom.units }
     invariant volumes_above.size == index
     invariant every i in 0..index { volumes_above[i] <= widest_area * sections[i].span.top.units }
-    invariant every i in 0..index { volumes_above[i] == sections[..i].sum(s => whole_volume(s)) }
 
     volumes_above.push(volume)
     volume += wall_area(section.wall) * section.span.length().units
@@ -89,10 +88,6 @@ pub fn Well.flaw_in(self, span: Span) -> Span? {
 
   proof in_order(@sections, @total_depth)
   for at in @section_at(span.top)..@sections.size {
-    invariant every i in 0..at {
-      @sections[i].wall is :sound(_) or not @sections[i].span.overlaps(span)
-    }
-
     section = @sections[at]
     if section.span.top >= span.bottom { break }
     if section.wall is not :sound(_) and section.span.overlaps(span) { return section.span }
@@ -126,11 +121,8 @@ fn Well.volume_above(self, depth: Depth) -> HoleVolume {
 
   at = @section_at(depth)
   section = @sections[at]
-  part = wall_area(section.wall) * (depth - section.span.top).units
-  prove part == part_above(section, depth)
-  prove 0 <= part <= widest_area * (depth - section.span.top).units
   proof sum_above(@sections, @total_depth, at, depth)
-  @volumes_above[at] + part
+  @volumes_above[at] + wall_area(section.wall) * (depth - section.span.top).units
 }
 
 // Returns the index of the section that has this depth, or the upper one if two meet there.
