@@ -23,3 +23,24 @@ SPEC.md is a brief, and leaves these open. Each has the answer that the library 
 4. I'm never given a plug that crosses a long unmeasured stretch, and a refusal names those depths.
 5. A plug's ends never stand in badly washed-out rock.
 6. The water never pushes the cement past its balance, where it would wash into the plug.
+
+## Other rules
+- The stretches from the surface or the shoe to the first reading, and from the last reading to the total
+  depth, are gaps like any other. A short one takes the diameter of its one reading.
+- There's one string of casing at most, which starts at the surface. Readings at or above its shoe are
+  checked, and then ignored.
+- A reading whose diameter is zero or less is skipped, whatever its depth. Any other that's out of order,
+  repeats a depth or is outside the hole fails the whole log.
+- A seat lies outside its zone, so a seat that's longer than the margin serves as the margin.
+- Unmeasured hole is never a seat. An end that moves across it to find one makes the plug cross it, and the
+  plug is then refused for that stretch.
+- A refused plug is still merged with those that it overlaps, and the merged plug is judged as a whole.
+  Other rows aren't affected.
+- A refusal gives one reason, the first of these: the plug crosses a gap, the pipe can't pass, the top has
+  no seat, the bottom has no seat, the cement rises into a gap.
+- One reading that's no wider than the pipe refuses every plug below it. Unmeasured hole above a plug is
+  taken to let the pipe through.
+- Cement tops count all of the slurry, including the excess and the rest of the last sack.
+- Slurry that would overflow at the surface with the pipe in is given as `top_up`. It's part of the
+  sacks, and isn't in addition to them.
+- The water is for pushing only. It doesn't include mixing water, or the lines at the surface.
