@@ -8,6 +8,9 @@ SPEC.md is a brief, and leaves these open. Each has the answer that the library 
   within reach, the plug is refused. A washout between the ends is filled.
 - **What if the margin runs past the surface or the bottom of the hole?** The plug stops there, since
   there's no more hole to cover. A zone that is itself outside the hole is an error.
+- **Does an end at the surface or on the bottom need a seat?** Yes, since rule 5 has no exception. That
+  end can't move any further, so a washout in the hole's first or last `seat` feet refuses a plug that
+  has to end there. If a plug may rest on a washed-out bottom, rule 5 has to change first.
 - **Does a plug cross a stretch that only its cement rises into?** Yes. Cement stands higher than the
   plug's top, most of all with the pipe in, and the water can't be worked out without that volume.
 - **Do plugs overlap if only one's spare cement reaches the next?** Yes, so they're merged. Otherwise the
@@ -31,7 +34,9 @@ SPEC.md is a brief, and leaves these open. Each has the answer that the library 
   checked, and then ignored.
 - A reading whose diameter is zero or less is skipped, whatever its depth. Any other that's out of order,
   repeats a depth or is outside the hole fails the whole log.
-- A seat lies outside its zone, so a seat that's longer than the margin serves as the margin.
+- A seat lies outside its zone, so a seat that's longer than the margin serves as the margin. At the
+  surface or the bottom it can run into the zone, and a hole that's shorter than the seat has to be sound
+  throughout.
 - Unmeasured hole is never a seat. An end that moves across it to find one makes the plug cross it, and the
   plug is then refused for that stretch.
 - A refused plug is still merged with those that it overlaps, and the merged plug is judged as a whole.

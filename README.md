@@ -60,7 +60,7 @@ For every input that's in range:
   0.01 ft. Its water is what the pipe holds above the cement, rounded down to 0.01 barrel.
 - Neither a planned plug nor its cement with the pipe in crosses an unmeasured stretch. A plug that
   crosses any is refused, and names them all.
-- A planned plug's ends are seated, or are at the surface or the bottom, and the pipe fits through all
+- A planned plug's ends are seated, even at the surface or the bottom, and the pipe fits through all
   the measured hole down to it. A plug is refused only for a reason in step 5.
 - Each zone's plug, before merging, takes the nearest seats that are within reach.
 - Building a well and planning always end, and nothing panics, unless memory runs out.

@@ -38,6 +38,13 @@ export fn plan(well: Well, job: Job, zones: [Span]) -> List<Row> fails BadZone {
     every row in result { job.is_right(well, row) }
   }
 
+  // **No end in a washout,** wherever it is and whatever the job's settings are.
+  claim if succeeds {
+    every row in result {
+      if row.outcome is :planned(_) { not ends_in_washout(well, row.plug) }
+    }
+  }
+
   if zones.find_where(zone => zone.bottom > well.total_depth) is some(index) {
     fail BadZone { index }
   }
@@ -91,6 +98,14 @@ fn merge(well: Well, job: Job, places: [Span]) -> List<Row> {
 
 spec fn contains(outer: Span, inner: Span) -> Bool {
   outer.top <= inner.top and inner.bottom <= outer.bottom
+}
+
+spec fn ends_in_washout(well: Well, plug: Span) -> Bool {
+  any section in well.sections {
+    rock = section.span
+    section.wall is :washed_out(_)
+      and (rock.top <= plug.top < rock.bottom or rock.top < plug.bottom <= rock.bottom)
+  }
 }
 
 spec fn are_apart(rows: [Row]) -> Bool {

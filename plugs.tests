@@ -1,5 +1,7 @@
+import ./src/caliper { Hole, Reading }
 import ./src/cement { Cement }
 import ./src/sample { span, usual_job, well_with }
+import ./src/units { Feet }
 
 fn plugs(rows: [Row]) -> List<Span> { rows.map(row => row.plug) }
 
@@ -34,6 +36,13 @@ test "a plug is merged with one that its spare cement would reach" {
 test "an end that's merged away needs no seat" {
   rows = plan(well_with([(500, 1000, 20)]), usual_job, [span(500, 700), span(750, 1000)])
   expect rows is [row] and row.plug == span(450, 1050) and row.outcome is :planned(_)
+}
+
+test "a hole that's washed out from the surface to the bottom gets no plug" {
+  hole = Hole { total_depth: 200, casing: none, washout_diameter: 12, max_gap: 10 }
+  well = Well(hole, List.filled_by(201, foot => Reading { depth: Feet(foot), diameter: 20 }))
+  expect plan(well, usual_job, [span(90, 110)])
+    == [Row { plug: span(40, 160), outcome: :refused(:no_seat(span(0, 60))) }]
 }
 
 test "a refused plug keeps its row, and the others are still planned" {

@@ -7,7 +7,7 @@ pub data Placing {
   // How far a plug has to reach above and below its zone.
   margin: Depth,
   // The unbroken length of sound rock or casing that each end of a plug has to stand in. It lies
-  // outside the zone, so it also serves as the margin if it's longer.
+  // outside the zone where the hole has room, so it also serves as the margin if it's longer.
   seat: Length,
   // How much further than that an end may move to find its seat.
   max_shift: Depth,
@@ -46,31 +46,30 @@ pub fn Placing.missing_seat(self, well: Well, plug: Span) -> Span? {
   none
 }
 
-// An end at the surface or on the bottom needs no seat, since there's no hole beyond it.
 fn Placing.flaw_at_top(self, well: Well, top: Depth) -> Span? {
   require top < well.total_depth
 
-  if top == 0 { none } else { well.flaw_in(well.part(top, top + @seat)) }
+  well.flaw_in(well.part(top, top + @seat))
 }
 
 fn Placing.flaw_at_bottom(self, well: Well, bottom: Length) -> Span? {
   require bottom <= well.total_depth
 
-  if bottom == well.total_depth { none } else { well.flaw_in(well.part(bottom - @seat, bottom)) }
+  well.flaw_in(well.part(bottom - @seat, bottom))
 }
 
 fn Placing.top_from(self, well: Well, start: Depth) -> Depth {
   require start < well.total_depth
   claim @is_best_top(well, start, result)
 
-  var top = start
-  while top >= start - @max_shift {
-    invariant 0 <= top <= start
+  var top: Feet = start
+  while top >= max(start - @max_shift, 0) {
+    invariant -@seat <= top <= start
     invariant every depth: Depth { not (top < depth <= start and @is_top_seated(well, depth)) }
-    decreases top.units
+    decreases (top + @seat).units
 
     flaw = @flaw_at_top(well, top) else return top
-    top = max(flaw.top - @seat, 0)
+    top = flaw.top - @seat
   }
 
   start
@@ -80,17 +79,17 @@ fn Placing.bottom_from(self, well: Well, start: Length) -> Depth {
   require start <= well.total_depth
   claim @is_best_bottom(well, start, result)
 
-  var bottom = start
-  while bottom <= start + @max_shift {
-    invariant start <= bottom <= well.total_depth
+  var bottom: Feet = start
+  while bottom <= min(start + @max_shift, well.total_depth) {
+    invariant start <= bottom <= well.total_depth + @seat
     invariant every depth: Depth {
       not (start <= depth < bottom and @is_bottom_seated(well, depth))
     }
 
-    decreases (well.total_depth - bottom).units
+    decreases (well.total_depth + @seat - bottom).units
 
     flaw = @flaw_at_bottom(well, bottom) else return bottom
-    bottom = min(flaw.bottom + @seat, well.total_depth)
+    bottom = flaw.bottom + @seat
   }
 
   start
@@ -109,11 +108,11 @@ pub spec fn Placing.is_seated(self, well: Well, plug: Span) -> Bool {
 }
 
 spec fn Placing.is_top_seated(self, well: Well, top: Depth) -> Bool {
-  top == 0 or well.is_sound(top, top + @seat)
+  well.is_sound(top, top + @seat)
 }
 
 spec fn Placing.is_bottom_seated(self, well: Well, bottom: Depth) -> Bool {
-  bottom == well.total_depth or well.is_sound(bottom - @seat, bottom)
+  well.is_sound(bottom - @seat, bottom)
 }
 
 // Whether `top` is the nearest seat within reach of `start`, or is `start` because there's none.

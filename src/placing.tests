@@ -39,11 +39,28 @@ test "an end moves as far as the limit and no further" {
   expect usual.missing_seat(below, span(950, 1150)) == span(1130, 1250)
 }
 
-test "a plug stops at the surface and the bottom, where it needs no seat" {
+test "a plug stops at the surface and the bottom, where it still needs a seat" {
   well = well_with([(0, 90, 20), (1900, 2000, 20)])
   expect usual.place(well, span(10, 100)) == span(0, 150)
-  expect usual.place(well, span(130, 1880)) == span(0, 2000)
-  expect usual.missing_seat(well, span(0, 2000)) is none
+  expect usual.place(well, span(130, 1880)) == span(80, 1930)
+  expect usual.missing_seat(well, span(0, 2000)) == span(0, 20)
+  expect usual.missing_seat(well, span(1000, 2000)) == span(1980, 2000)
+}
+
+test "an end moves to the surface or the bottom only if a whole seat is left there" {
+  enough = well_with([(20, 90, 20), (1900, 1980, 20)])
+  expect usual.place(enough, span(130, 1880)) == span(0, 2000)
+  expect usual.missing_seat(enough, span(0, 2000)) is none
+
+  too_little = well_with([(19, 90, 20), (1900, 1981, 20)])
+  expect usual.place(too_little, span(130, 1880)) == span(80, 1930)
+}
+
+test "a hole that's shorter than the seat has to be sound throughout" {
+  placing = Placing { ..usual, seat: 3000 }
+  expect placing.place(well_with([]), zone) == span(0, 2000)
+  expect placing.missing_seat(well_with([]), span(0, 2000)) is none
+  expect placing.missing_seat(well_with([(700, 701, 20)]), span(0, 2000)) == span(0, 2000)
 }
 
 test "a bridged gap can be a seat, and an unmeasured one can't" {

@@ -39,11 +39,11 @@ fn Model.is_sound(self, top: Int, bottom: Int) -> Bool {
 }
 
 fn Model.seats_top(self, top: Int) -> Bool {
-  top == 0 or @is_sound(top, top + @job.placing.seat.units)
+  top >= 0 and @is_sound(top, min(top + @job.placing.seat.units, @cells.size))
 }
 
 fn Model.seats_bottom(self, bottom: Int) -> Bool {
-  bottom == @cells.size or @is_sound(bottom - @job.placing.seat.units, bottom)
+  bottom <= @cells.size and @is_sound(max(bottom - @job.placing.seat.units, 0), bottom)
 }
 
 fn Model.place(self, zone: Span) -> Span {
@@ -92,11 +92,11 @@ fn Model.outcome(self, plug: Span) -> Outcome {
 
   (seat, shift) = (@job.placing.seat.units, @job.placing.max_shift.units)
   if not @seats_top(top) {
-    return :refused(:no_seat(span(max(top - shift, 0), top + seat)))
+    return :refused(:no_seat(span(max(top - shift, 0), min(top + seat, @cells.size))))
   }
 
   if not @seats_bottom(bottom) {
-    return :refused(:no_seat(span(bottom - seat, min(bottom + shift, @cells.size))))
+    return :refused(:no_seat(span(max(bottom - seat, 0), min(bottom + shift, @cells.size))))
   }
 
   sack = F64(@job.cement.sack_yield)
