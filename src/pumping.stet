@@ -3,8 +3,10 @@
 // pulled out.
 
 import ./cement { Cement }
-import ./units { Barrels, Depth, Diameter, Feet, Span, Volume, area, barrels, fits_in }
-import ./well { Well }
+import ./units {
+  Barrels, Depth, Diameter, Feet, Span, Volume, area, barrels, fits_in, is_nearest_to,
+}
+import ./well { Well, holds_more, holds_the_pipe }
 
 pub data Pipe { outside: Diameter, inside: Diameter } where inside < outside
 
@@ -70,14 +72,17 @@ pub spec fn Pumping.is_right_for(self, well: Well, plug: Span, pipe: Pipe, cemen
   slurry = cement.slurry_of(@sacks)
   bore = pipe.inside.units * pipe.inside.units
   steel = pipe.outside.units * pipe.outside.units - bore
+  overflow = slurry - (well.holds(0, plug.bottom) - steel * plug.bottom.units)
 
   cement.is_enough(@sacks, volume)
     and not cement.is_enough(@sacks - 1, volume)
     and slurry >= volume
+    and is_nearest_to(@slurry, slurry)
     and is_level(well, plug, steel, slurry, @top_pipe_in)
     and is_level(well, plug, 0, slurry, @top_pipe_out)
     and fits_in(@water.units, bore * @top_pipe_in.units)
     and not fits_in(@water.units + 1, bore * @top_pipe_in.units)
+    and if @top_pipe_in > 0 { @top_up == 0 } else { is_nearest_to(@top_up, max(overflow, 0)) }
 }
 
 // Whether the slurry fits below `top`, unless that's the surface, and doesn't fit 0.01 ft lower.
@@ -86,4 +91,21 @@ spec fn is_level(well: Well, plug: Span, steel: Int, slurry: Int, top: Depth) ->
   top <= plug.top
     and (top == 0 or slurry <= well.holds(top, plug.bottom) - steel * length)
     and (top == plug.top or slurry > well.holds(top + 0.01, plug.bottom) - steel * (length - 1))
+}
+
+// What a crew would check by eye: the cement reaches the plug's top, and doesn't rise as the pipe
+// comes out. No more is held back than was mixed, and none from a plug that's pushed by water.
+pub proof fn is_plausible(pumping: Pumping, well: Well, plug: Span, pipe: Pipe, cement: Cement) {
+  require plug.bottom <= well.total_depth, well.is_clear(pipe.outside, plug.bottom)
+  require pumping.is_right_for(well, plug, pipe, cement)
+  claim pumping.top_pipe_in <= pumping.top_pipe_out <= plug.top
+  claim 0 <= pumping.top_up <= pumping.slurry
+  claim pumping.water >= 0 and (pumping.water == 0 or pumping.top_up == 0)
+
+  holds_more(well, pumping.top_pipe_out + 0.01, pumping.top_pipe_in, plug.bottom)
+  holds_the_pipe(well, pipe.outside, plug.bottom)
+  steel = pipe.outside.units * pipe.outside.units - pipe.inside.units * pipe.inside.units
+  prove well.holds(0, plug.bottom) >= steel * plug.bottom.units
+  holds_more(well, plug.top, plug.bottom, plug.bottom)
+  prove cement.slurry_of(pumping.sacks) >= 0
 }

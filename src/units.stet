@@ -54,6 +54,8 @@ pub fn barrels(volume: Volume, rounding: Round) -> Barrels {
     fits_in(result.units, volume) and not fits_in(result.units + 1, volume)
   }
 
+  claim if rounding is :half_up { is_nearest_to(result, volume) }
+
   hundredths = i128(volume).mul_div(
     100 * thread_numerator * cubic_inches_per_cubic_foot,
     thread_denominator * cubic_inches_per_barrel,
@@ -67,4 +69,10 @@ pub fn barrels(volume: Volume, rounding: Round) -> Barrels {
 pub spec fn fits_in(hundredths: Int, volume: Int) -> Bool {
   hundredths * cubic_inches_per_barrel * thread_denominator
     <= volume * 100 * cubic_inches_per_cubic_foot * thread_numerator
+}
+
+// Whether the amount is within half of 0.01 barrel of the volume, with a tie going to the larger.
+// Both sides are doubled, to keep them whole.
+pub spec fn is_nearest_to(amount: Barrels, volume: Int) -> Bool {
+  fits_in(2 * amount.units - 1, 2 * volume) and not fits_in(2 * amount.units + 1, 2 * volume)
 }

@@ -1,7 +1,9 @@
 // A well's shape, with a running volume from the surface down.
 
 import ./caliper { BadLog, Hole, Reading, Section, Wall, run_down_to }
-import ./units { Barrels, Depth, Diameter, Feet, HoleVolume, Length, Span, area, barrels }
+import ./units {
+  Barrels, Depth, Diameter, Feet, HoleVolume, Length, Span, area, barrels, is_nearest_to,
+}
 
 // Its fields are private, so C gets a handle. Nothing changes it once it's built.
 pub type Well {
@@ -54,6 +56,9 @@ pub type NoVolume = below_bottom | unmeasured(List<Span>)
 // Returns what the empty hole holds between two depths, to the nearest 0.01 barrel.
 export fn Well.barrels_in(self, span: Span) -> Barrels fails NoVolume {
   claim succeeds == (span.bottom <= @total_depth and @is_measured(span))
+  claim if succeeds { is_nearest_to(result, @holds(span.top, span.bottom)) }
+  claim if fails :below_bottom { span.bottom > @total_depth }
+  claim if fails :unmeasured(named) { @are_gaps_in(named, span) and named.size > 0 }
 
   if span.bottom > @total_depth { fail :below_bottom }
   gaps = @gaps_in(span)
@@ -195,6 +200,30 @@ spec fn squared_diameter(wall: Wall) -> Int {
     :sound(diameter) | :washed_out(diameter) => diameter.units * diameter.units
     :unmeasured => widest_area
   }
+}
+
+// A stretch holds at least as much as any shorter one that has the same bottom.
+pub proof fn holds_more(well: Well, higher: Depth, lower: Depth, bottom: Depth) {
+  claim if higher <= lower { well.holds(higher, bottom) >= well.holds(lower, bottom) }
+}
+
+// Hole that a pipe can pass holds at least what the pipe displaces.
+pub proof fn holds_the_pipe(well: Well, pipe: Diameter, depth: Depth) {
+  require depth <= well.total_depth, well.is_clear(pipe, depth)
+  claim well.holds(0, depth) >= pipe.units * pipe.units * depth.units
+
+  sections = well.sections
+  prove every s in sections {
+    part_above(s, depth)
+      >= pipe.units * pipe.units * (min(depth, s.span.bottom).units - min(depth, s.span.top).units)
+  }
+
+  prove every n in 1..=sections.size {
+    sections[..n].sum(s => part_above(s, depth))
+      >= pipe.units * pipe.units * min(depth, sections[n - 1].span.bottom).units
+  }
+
+  prove sections.sum(s => part_above(s, 0)) == 0
 }
 
 proof fn in_order(sections: [Section], depth: Feet) {
