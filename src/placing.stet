@@ -34,6 +34,7 @@ pub fn Placing.place(self, well: Well, zone: Span) -> Span {
 pub fn Placing.missing_seat(self, well: Well, plug: Span) -> Span? {
   require plug.bottom <= well.total_depth
   claim (result is none) == @is_seated(well, plug)
+  claim if result is some(searched) { @is_around_unseated_end(well, plug, searched) }
 
   if @flaw_at_top(well, plug.top) is not none {
     return well.part(plug.top - @max_shift, plug.top + @seat)
@@ -105,6 +106,19 @@ pub spec fn Placing.covers(self, well: Well, plug: Span, zone: Span) -> Bool {
 
 pub spec fn Placing.is_seated(self, well: Well, plug: Span) -> Bool {
   @is_top_seated(well, plug.top) and @is_bottom_seated(well, plug.bottom)
+}
+
+// Whether the span runs from the seat that an end lacks, out to as far as that end may move. It's
+// the top, if neither end is seated.
+pub spec fn Placing.is_around_unseated_end(self, well: Well, plug: Span, span: Span) -> Bool {
+  if not @is_top_seated(well, plug.top) {
+    return span.top == max(plug.top - @max_shift, 0)
+      and span.bottom == min(plug.top + @seat, well.total_depth)
+  }
+
+  not @is_bottom_seated(well, plug.bottom)
+    and span.top == max(plug.bottom - @seat, 0)
+    and span.bottom == min(plug.bottom + @max_shift, well.total_depth)
 }
 
 spec fn Placing.is_top_seated(self, well: Well, top: Depth) -> Bool {

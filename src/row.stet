@@ -39,6 +39,7 @@ pub data Row { plug: Span, outcome: Outcome }
 pub fn Job.row_for(self, well: Well, clear_depth: Depth, plug: Span) -> Row {
   require plug.bottom <= well.total_depth
   proved require (plug.bottom <= clear_depth) == well.is_clear(@pipe.outside, plug.bottom)
+  proved require plug.bottom <= clear_depth or well.is_first_tight_spot(@pipe.outside, clear_depth)
   claim result.plug == plug and @is_right(well, result)
 
   crossed = well.gaps_in(plug)
@@ -50,7 +51,7 @@ pub fn Job.row_for(self, well: Well, clear_depth: Depth, plug: Span) -> Row {
 
   // Nobody knows how far cement gets once it's in a gap, so only the first that it meets is named.
   column = Span { top: pumping.top_pipe_in, bottom: plug.bottom }
-  if well.gaps_in(column).last() is some(gap) { return refuse(plug, :unmeasured([gap])) }
+  if well.last_gap_in(column) is some(gap) { return refuse(plug, :unmeasured([gap])) }
 
   Row { plug, outcome: :planned(pumping) }
 }
@@ -62,25 +63,39 @@ pub fn Row.highest(self) -> Depth {
   if @outcome is :planned(pumping) { pumping.top_pipe_out } else { @plug.top }
 }
 
-// Whether the row is a safe plug, or else is refused for a reason that's true.
+// The rest of this file is the terms that the claims use.
+
+// Whether the row is a safe plug, or else is refused for the first reason that's true, and names
+// the right depths.
 pub spec fn Job.is_right(self, well: Well, row: Row) -> Bool {
   plug = row.plug
+  is_measured = well.is_measured(plug)
+  is_clear = well.is_clear(@pipe.outside, plug.bottom)
+  is_seated = @placing.is_seated(well, plug)
+
   match row.outcome {
     :planned(pumping) => {
       pumping.is_right_for(well, plug, @pipe, @cement)
         and well.is_measured(Span { top: pumping.top_pipe_in, bottom: plug.bottom })
-        and well.is_clear(@pipe.outside, plug.bottom)
-        and @placing.is_seated(well, plug)
+        and is_clear
+        and is_seated
     }
-    :refused(:unmeasured(gaps)) if not well.is_measured(plug) => well.are_gaps_in(gaps, plug)
-    :refused(:unmeasured(gaps)) => {
-      gaps.size == 1 and well.is_gap(gaps[0]) and any pumping: Pumping {
-        pumping.is_right_for(well, plug, @pipe, @cement)
-          and gaps[0].overlaps(Span { top: pumping.top_pipe_in, bottom: plug.bottom })
-      }
-    }
-    :refused(:too_tight(_)) =>
-      well.is_measured(plug) and not well.is_clear(@pipe.outside, plug.bottom)
-    :refused(:no_seat(_)) => well.is_measured(plug) and not @placing.is_seated(well, plug)
+    :refused(:unmeasured(gaps)) if not is_measured => well.are_gaps_in(gaps, plug)
+    :refused(:too_tight(depth)) =>
+      is_measured and depth < plug.bottom and well.is_first_tight_spot(@pipe.outside, depth)
+    :refused(:no_seat(searched)) =>
+      is_measured and is_clear and @placing.is_around_unseated_end(well, plug, searched)
+    :refused(:unmeasured(gaps)) =>
+      is_clear and is_seated and gaps.size == 1 and @first_rises_into(well, plug, gaps[0])
   }
+}
+
+// Whether the plug's cement would rise into this gap, through hole that's all measured.
+spec fn Job.first_rises_into(self, well: Well, plug: Span, gap: Span) -> Bool {
+  well.is_gap(gap)
+    and gap.bottom <= plug.top
+    and well.is_measured(Span { top: gap.bottom, bottom: plug.bottom })
+    and any pumping: Pumping {
+      pumping.is_right_for(well, plug, @pipe, @cement) and pumping.top_pipe_in < gap.bottom
+    }
 }

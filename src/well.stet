@@ -72,7 +72,27 @@ pub fn Well.gaps_in(self, span: Span) -> List<Span> {
   claim result.is_empty() == @is_measured(span)
   claim @are_gaps_in(result, span)
 
+  proof gaps_are_listed(self)
   @gaps.filter(gap => gap.overlaps(span))
+}
+
+// Returns the deepest unmeasured stretch that the span crosses.
+pub fn Well.last_gap_in(self, span: Span) -> Span? {
+  claim (result is none) == @is_measured(span)
+  claim if result is some(gap) {
+    @is_gap(gap) and gap.overlaps(span) and every section in @sections {
+      if section.wall is :unmeasured and section.span.overlaps(span) {
+        section.span.bottom <= gap.bottom
+      }
+    }
+  }
+
+  gaps = @gaps_in(span)
+  prove every section in @sections {
+    if section.wall is :unmeasured and section.span.overlaps(span) { gaps.has(section.span) }
+  }
+
+  gaps.last()
 }
 
 // Returns as much of these depths as is inside the hole.
@@ -106,6 +126,8 @@ pub fn Well.clear_depth(self, pipe: Diameter) -> Depth {
   claim every depth: Depth {
     if depth <= @total_depth { (depth <= result) == @is_clear(pipe, depth) }
   }
+
+  claim result == @total_depth or @is_first_tight_spot(pipe, result)
 
   proof in_order(@sections, @total_depth)
   tight = @sections.first_where(section => section.wall is :sound(d) | :washed_out(d) and d <= pipe)
@@ -160,9 +182,15 @@ pub spec fn Well.is_measured(self, span: Span) -> Bool {
   }
 }
 
-// Whether these are all the unmeasured sections that the span crosses, and no others.
+// Whether these are all the unmeasured sections that the span crosses, from the surface down.
 pub spec fn Well.are_gaps_in(self, gaps: [Span], span: Span) -> Bool {
-  every gap: Span { gaps.has(gap) == (@is_gap(gap) and gap.overlaps(span)) }
+  every gap: Span { gaps.has(gap) == (@is_gap(gap) and gap.overlaps(span)) } and go_downward(gaps)
+}
+
+spec fn go_downward(spans: [Span]) -> Bool {
+  every j in 0..spans.size {
+    every i in 0..j { spans[i].bottom <= spans[j].top }
+  }
 }
 
 pub spec fn Well.is_gap(self, span: Span) -> Bool {
@@ -178,6 +206,13 @@ pub spec fn Well.is_sound(self, top: Feet, bottom: Feet) -> Bool {
 pub spec fn Well.is_clear(self, pipe: Diameter, depth: Depth) -> Bool {
   every section in @sections {
     if section.span.top < depth and section.wall is :sound(d) | :washed_out(d) { d > pipe }
+  }
+}
+
+// Whether the pipe passes all the measured hole above this depth, but not the hole just below it.
+pub spec fn Well.is_first_tight_spot(self, pipe: Diameter, depth: Depth) -> Bool {
+  @is_clear(pipe, depth) and any section in @sections {
+    section.span.top == depth and section.wall is :sound(d) | :washed_out(d) and d <= pipe
   }
 }
 
@@ -224,6 +259,16 @@ pub proof fn holds_the_pipe(well: Well, pipe: Diameter, depth: Depth) {
   }
 
   prove sections.sum(s => part_above(s, 0)) == 0
+}
+
+proof fn gaps_are_listed(well: Well) {
+  claim go_downward(well.gaps)
+  claim every gap in well.gaps { well.is_gap(gap) }
+  claim every section in well.sections {
+    if section.wall is :unmeasured { well.gaps.has(section.span) }
+  }
+
+  in_order(well.sections, well.total_depth)
 }
 
 proof fn in_order(sections: [Section], depth: Feet) {
