@@ -4,7 +4,7 @@
 must not panic
 
 import ./src/row { Job, Row }
-import ./src/units { Span }
+import ./src/units { Depth, Span }
 import ./src/well { Well }
 
 // The zone at this index goes below the hole's total depth.
@@ -33,6 +33,23 @@ export fn plan(well: Well, job: Job, zones: [Span]) -> List<Row> fails BadZone {
   // **No overlap.** Each plug ends above the cement of those that were set before it.
   claim if succeeds { are_apart(result) }
 
+  // **No longer than it has to be.** The rows are the zones' own plugs, with their nearest seats,
+  // merged only where they must be.
+  claim if succeeds {
+    any places: List<Span> {
+      are_own_plugs(well, job, zones, places) and are_merged_from(well, job, result, places)
+    }
+  }
+
+  // So no row is without a zone, or runs on beyond its zones' reach.
+  spec reach = max(job.placing.margin, job.placing.seat) + job.placing.max_shift
+  claim if succeeds {
+    every row in result {
+      zones.any(zone => contains(row.plug, zone) and zone.top - row.plug.top <= reach)
+        and zones.any(zone => contains(row.plug, zone) and row.plug.bottom - zone.bottom <= reach)
+    }
+  }
+
   // Each row has the right cement and water for a seated plug in measured hole, or a true refusal.
   claim if succeeds {
     every row in result { job.is_right(well, row) }
@@ -60,10 +77,7 @@ fn merge(well: Well, job: Job, places: [Span]) -> List<Row> {
     every i in 0..j { places[i].bottom >= places[j].bottom }
   }
 
-  claim every place in places {
-    any row in result { contains(row.plug, place) }
-  }
-
+  claim are_merged_from(well, job, result, places)
   claim are_apart(result) and every row in result { job.is_right(well, row) }
 
   clear_depth = well.clear_depth(job.pipe.outside)
@@ -84,9 +98,16 @@ fn merge(well: Well, job: Job, places: [Span]) -> List<Row> {
       every i in at..places.size { places[i].bottom <= row.plug.bottom }
     }
 
+    invariant every row in rows { is_made_of(row.plug, places) }
+    invariant every row in rows { cannot_stop_sooner(well, job, row.plug, places) }
+    invariant if rows.last() is some(last) {
+      every done in places[..at] { last.plug.top <= done.top }
+    }
+
     var plug = place
     if rows.last() is some(below) and place.bottom >= below.highest() {
       plug = Span { top: min(place.top, below.plug.top), bottom: below.plug.bottom }
+      proof merge_was_needed(well, job, places, at, below, plug)
       _ = rows.pop()
     }
 
@@ -96,8 +117,59 @@ fn merge(well: Well, job: Job, places: [Span]) -> List<Row> {
   rows
 }
 
+// The rest of this file is the terms and lemmas that the claims use.
+
 spec fn contains(outer: Span, inner: Span) -> Bool {
   outer.top <= inner.top and inner.bottom <= outer.bottom
+}
+
+// Whether each zone has its own plug among the places, and there are no others.
+spec fn are_own_plugs(well: Well, job: Job, zones: [Span], places: [Span]) -> Bool {
+  (every zone in zones {
+    any place in places { job.placing.is_plug_for(well, zone, place) }
+  })
+    and every place in places {
+      any zone in zones { job.placing.is_plug_for(well, zone, place) }
+    }
+}
+
+// Whether each place is inside a row, and the rows are no longer than it takes to keep them apart.
+spec fn are_merged_from(well: Well, job: Job, rows: [Row], places: [Span]) -> Bool {
+  places.all(place => rows.any(row => contains(row.plug, place))) and every row in rows {
+    is_made_of(row.plug, places) and cannot_stop_sooner(well, job, row.plug, places)
+  }
+}
+
+// Whether each end of the plug is the end of a place that's inside it.
+spec fn is_made_of(plug: Span, places: [Span]) -> Bool {
+  (any place in places { contains(plug, place) and place.top == plug.top })
+    and any place in places { contains(plug, place) and place.bottom == plug.bottom }
+}
+
+// Whether the plug would meet another place, if it stopped at any place's top below its own.
+spec fn cannot_stop_sooner(well: Well, job: Job, plug: Span, places: [Span]) -> Bool {
+  every place in places {
+    if plug.top < place.top < plug.bottom {
+      meets_a_higher_place(well, job, Span { top: place.top, bottom: plug.bottom }, places)
+    }
+  }
+}
+
+spec fn meets_a_higher_place(well: Well, job: Job, plug: Span, places: [Span]) -> Bool {
+  any place in places {
+    place.top < plug.top
+      and (place.bottom >= plug.top or cement_reaches(well, job, plug, place.bottom))
+  }
+}
+
+// Whether the plug can be set, and its cement would then stand at this depth or higher.
+spec fn cement_reaches(well: Well, job: Job, plug: Span, depth: Depth) -> Bool {
+  any row: Row {
+    row.plug == plug
+      and job.is_right(well, row)
+      and row.outcome is :planned(pumping)
+      and pumping.top_pipe_out <= depth
+  }
 }
 
 spec fn ends_in_washout(well: Well, plug: Span) -> Bool {
@@ -110,10 +182,21 @@ spec fn ends_in_washout(well: Well, plug: Span) -> Bool {
 
 spec fn are_apart(rows: [Row]) -> Bool {
   every upper in 0..rows.size {
-    every lower in 0..upper {
-      bottom = rows[upper].plug.bottom
-      bottom < rows[lower].plug.top
-        and if rows[lower].outcome is :planned(pumping) { bottom < pumping.top_pipe_out }
-    }
+    every lower in 0..upper { is_above(rows[upper].plug, rows[lower]) }
   }
+}
+
+// Whether the plug ends above both the row's plug and its set cement, without touching them.
+spec fn is_above(plug: Span, row: Row) -> Bool {
+  plug.bottom < row.plug.top
+    and if row.outcome is :planned(pumping) { plug.bottom < pumping.top_pipe_out }
+}
+
+proof fn merge_was_needed(well: Well, job: Job, places: [Span], at: Int, below: Row, plug: Span) {
+  require 0 <= at < places.size, job.is_right(well, below), not is_above(places[at], below)
+  require cannot_stop_sooner(well, job, below.plug, places)
+  require plug.top == min(places[at].top, below.plug.top), plug.bottom == below.plug.bottom
+  require every done in places[..at] { below.plug.top <= done.top }
+  require every i in at..places.size { places[i].bottom <= places[at].bottom }
+  claim cannot_stop_sooner(well, job, plug, places)
 }

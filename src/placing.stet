@@ -18,12 +18,7 @@ pub data Placing {
 pub fn Placing.place(self, well: Well, zone: Span) -> Span {
   require zone.bottom <= well.total_depth
   claim @covers(well, result, zone) and result.bottom <= well.total_depth
-  claim @is_best_top(well, max(zone.top - max(@margin, @seat), 0), result.top)
-  claim @is_best_bottom(
-    well,
-    min(zone.bottom + max(@margin, @seat), well.total_depth),
-    result.bottom,
-  )
+  claim @is_plug_for(well, zone, result)
 
   reach = max(@margin, @seat)
   least = well.part(zone.top - reach, zone.bottom + reach)
@@ -102,6 +97,13 @@ fn Placing.bottom_from(self, well: Well, start: Length) -> Depth {
 pub spec fn Placing.covers(self, well: Well, plug: Span, zone: Span) -> Bool {
   plug.top <= max(zone.top - @margin, 0)
     and plug.bottom >= min(zone.bottom + @margin, well.total_depth)
+}
+
+// Whether this is the zone's own plug, which is the one that it has before any are merged.
+pub spec fn Placing.is_plug_for(self, well: Well, zone: Span, plug: Span) -> Bool {
+  reach = max(@margin, @seat)
+  @is_best_top(well, max(zone.top - reach, 0), plug.top)
+    and @is_best_bottom(well, min(zone.bottom + reach, well.total_depth), plug.bottom)
 }
 
 pub spec fn Placing.is_seated(self, well: Well, plug: Span) -> Bool {
