@@ -3,6 +3,7 @@
 // A panic would end the C program that calls this, so none is allowed here or in src/.
 must not panic
 
+import ./src/placing { no_seat_is_overlooked }
 import ./src/row { Job, Row }
 import ./src/units { Depth, Span }
 import ./src/well { Well }
@@ -62,12 +63,28 @@ export fn plan(well: Well, job: Job, zones: [Span]) -> List<Row> fails BadZone {
     }
   }
 
+  // **No seat is overlooked.** The depths that such a refusal names are all that the end can reach.
+  claim if succeeds {
+    every row in result {
+      if row.outcome is :refused(:no_seat(searched)) { not job.placing.has_seat_in(well, searched) }
+    }
+  }
+
   if zones.find_where(zone => zone.bottom > well.total_depth) is some(index) {
     fail BadZone { index }
   }
 
   places = zones.map(zone => job.placing.place(well, zone)).sorted_by(place => -place.bottom)
-  merge(well, job, places)
+  rows = merge(well, job, places)
+  prove every row in rows {
+    if row.outcome is :refused(:no_seat(searched)) { not job.placing.has_seat_in(well, searched) }
+  } by {
+    if row.outcome is :refused(:no_seat(searched)) {
+      no_seat_is_overlooked(job.placing, well, row.plug, searched)
+    }
+  }
+
+  rows
 }
 
 // Works up the hole, since how high a plug's cement stands decides whether it meets the next.

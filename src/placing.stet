@@ -1,7 +1,7 @@
 // Chooses where a plug's ends go, so that it covers its zone and seals against sound hole.
 
 import ./units { Depth, Feet, Length, Span }
-import ./well { Well }
+import ./well { Well, in_order }
 
 pub data Placing {
   // How far a plug has to reach above and below its zone.
@@ -123,6 +123,16 @@ pub spec fn Placing.is_around_unseated_end(self, well: Well, plug: Span, span: S
     and span.bottom == min(plug.bottom + @max_shift, well.total_depth)
 }
 
+// Whether the span has an unbroken sound stretch that's as long as a seat, or is the whole hole.
+pub spec fn Placing.has_seat_in(self, well: Well, span: Span) -> Bool {
+  any stretch: Span {
+    span.top <= stretch.top
+      and stretch.bottom <= span.bottom
+      and stretch.bottom - stretch.top >= min(@seat, well.total_depth)
+      and well.is_sound(stretch.top, stretch.bottom)
+  }
+}
+
 spec fn Placing.is_top_seated(self, well: Well, top: Depth) -> Bool {
   well.is_sound(top, top + @seat)
 }
@@ -146,5 +156,33 @@ spec fn Placing.is_best_bottom(self, well: Well, start: Feet, bottom: Depth) -> 
   limit = min(start + @max_shift, well.total_depth)
   start <= bottom <= limit and (is_found or bottom == start) and every other: Depth {
     if start <= other <= limit and @is_bottom_seated(well, other) { is_found and bottom <= other }
+  }
+}
+
+// An end is only left without a seat if there was none within its reach, even once it's the end of
+// a merged plug.
+pub proof fn no_seat_is_overlooked(placing: Placing, well: Well, plug: Span, searched: Span) {
+  require plug.bottom <= well.total_depth
+  require placing.is_around_unseated_end(well, plug, searched)
+  require any zone: Span {
+    any own: Span { placing.is_plug_for(well, zone, own) and own.top == plug.top }
+  }
+
+  require any zone: Span {
+    any own: Span {
+      placing.is_plug_for(well, zone, own) and own.bottom == plug.bottom
+    }
+  }
+
+  claim not placing.has_seat_in(well, searched)
+
+  in_order(well.sections, well.total_depth)
+  prove every section in well.sections { section.span.bottom <= well.total_depth }
+  prove every stretch: Span {
+    if stretch.bottom <= well.total_depth
+        and stretch.bottom - stretch.top >= min(placing.seat, well.total_depth)
+        and well.is_sound(stretch.top, stretch.bottom) {
+      placing.is_top_seated(well, stretch.top) and placing.is_bottom_seated(well, stretch.bottom)
+    }
   }
 }

@@ -271,7 +271,7 @@ proof fn gaps_are_listed(well: Well) {
   in_order(well.sections, well.total_depth)
 }
 
-proof fn in_order(sections: [Section], depth: Feet) {
+pub proof fn in_order(sections: [Section], depth: Feet) {
   require run_down_to(sections, depth)
   claim every j in 0..sections.size {
     every i in 0..j { sections[i].span.bottom <= sections[j].span.top }
