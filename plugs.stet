@@ -23,6 +23,11 @@ export fn BadZone.message(self) -> Text { "{self}" }
 export fn plan(well: Well, job: Job, zones: [Span]) -> List<Row> fails BadZone {
   claim terminates
   claim fails == zones.any(zone => zone.bottom > well.total_depth)
+  claim if fails BadZone { index } {
+    index < zones.size
+      and zones[index].bottom > well.total_depth
+      and every zone in zones[..index] { zone.bottom <= well.total_depth }
+  }
 
   // **Coverage.**
   claim if succeeds {

@@ -42,6 +42,7 @@ pub data Section { span: Span, wall: Wall }
 pub fn sections_of(hole: Hole, readings: [Reading]) -> List<Section> fails BadLog {
   claim succeeds == hole.is_good_log(readings)
   claim if succeeds { hole.is_described_by(result, readings) }
+  claim if fails problem { hole.is_first_problem(problem, readings) }
 
   check_log(hole, readings)
 
@@ -81,6 +82,7 @@ pub fn sections_of(hole: Hole, readings: [Reading]) -> List<Section> fails BadLo
 
 fn check_log(hole: Hole, readings: [Reading]) fails BadLog {
   claim succeeds == hole.is_good_log(readings)
+  claim if fails problem { hole.is_first_problem(problem, readings) }
 
   if hole.shoe() > hole.total_depth { fail :casing_too_deep }
 
@@ -142,6 +144,24 @@ pub spec fn Hole.is_good_log(self, readings: [Reading]) -> Bool {
   }
 }
 
+// Whether the log has this problem, and is good up to the reading that it names.
+pub spec fn Hole.is_first_problem(self, problem: BadLog, readings: [Reading]) -> Bool {
+  match problem {
+    :casing_too_deep => @casing is some(casing) and casing.shoe > @total_depth
+    :too_wide(at) => @is_good_until(at, readings) and readings[at].diameter > 200
+    :outside_hole(at) =>
+      @is_good_until(at, readings) and not 0 <= readings[at].depth <= @total_depth
+    :out_of_order(at) => @is_good_until(at, readings) and any before in readings[..at] {
+      before.diameter > 0 and before.depth >= readings[at].depth
+    }
+  }
+}
+
+// Whether there's a reading at this index, and nothing is wrong before it.
+spec fn Hole.is_good_until(self, at: Size, readings: [Reading]) -> Bool {
+  at < readings.size and readings[at].diameter > 0 and @is_good_log(readings[..at])
+}
+
 pub spec fn Hole.is_described_by(self, sections: [Section], readings: [Reading]) -> Bool {
   run_down_to(sections, @total_depth) and every section in sections { @is_true(section, readings) }
 }
@@ -163,7 +183,10 @@ pub spec fn Hole.is_true(self, section: Section, readings: [Reading]) -> Bool {
   }
 
   match section.wall {
-    :unmeasured => @is_long_gap(span, readings) or every r in readings { not @is_of_rock(r) }
+    :unmeasured => {
+      @is_whole_gap(span, readings)
+        and (@is_long_gap(span, readings) or every r in readings { not @is_of_rock(r) })
+    }
     :sound(diameter) | :washed_out(diameter) => {
       (section.wall is :washed_out(_)) == (diameter > @washout_diameter)
         and any r in readings { r.diameter == diameter and @is_nearest(r, span, readings) }
@@ -180,6 +203,16 @@ pub spec fn Hole.is_long_gap(self, span: Span, readings: [Reading]) -> Bool {
     and every r in readings {
       r.diameter <= 0 or r.depth <= span.top or r.depth >= span.bottom
     }
+}
+
+// Whether each end of the span is at a reading, or at an end of the open hole.
+spec fn Hole.is_whole_gap(self, span: Span, readings: [Reading]) -> Bool {
+  (span.top == (@casing?.shoe else 0) or @has_reading_at(span.top, readings))
+    and (span.bottom == @total_depth or @has_reading_at(span.bottom, readings))
+}
+
+spec fn Hole.has_reading_at(self, depth: Depth, readings: [Reading]) -> Bool {
+  any r in readings { @is_of_rock(r) and r.depth == depth }
 }
 
 spec fn Hole.is_of_rock(self, reading: Reading) -> Bool {

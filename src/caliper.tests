@@ -54,3 +54,11 @@ test "a bad log is refused, with the reading that's wrong" {
   expect sections(hole, [(10, 200), (11, 200.001)]) fails :too_wide(1)
   expect sections(Hole { ..cased_hole, total_depth: 79.99 }, []) fails :casing_too_deep
 }
+
+test "a problem's message counts readings from 1" {
+  expect BadLog.out_of_order(1).message() == "reading 2 isn't deeper than the one before it"
+  expect BadLog.outside_hole(0).message()
+    == "reading 1 is above the surface or below the total depth"
+  expect BadLog.too_wide(4).message() == "reading 5 is wider than 200 in"
+  expect BadLog.casing_too_deep.message() == "the casing's shoe is below the total depth"
+}

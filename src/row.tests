@@ -44,4 +44,6 @@ test "a plug is refused if an end is in washed-out rock" {
   expect refusal([(1019, 1020, 13)]) == :no_seat(span(900, 1020))
   expect refusal([(1180, 1181, 13)]) == :no_seat(span(1180, 1300))
   expect refusal([(1020, 1180, 13)]) is none
+  expect Refusal.no_seat(span(900, 1020)).message()
+    == "there's too little sound rock to seat an end from 900.00 to 1020.00 ft"
 }

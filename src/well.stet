@@ -28,6 +28,7 @@ pub type Well {
 export fn Well.new(hole: Hole, readings: [Reading]) -> Well fails BadLog {
   claim terminates
   claim succeeds == hole.is_good_log(readings)
+  claim if fails problem { hole.is_first_problem(problem, readings) }
   claim if succeeds {
     result.total_depth == hole.total_depth and hole.is_described_by(result.sections, readings)
   }
