@@ -1,0 +1,292 @@
+// Compares whole plans with a plain model, on wells of real sizes. The model in model.tests can't
+// go that deep, since it visits every 0.01 ft and its floats would blur the last digit. This one
+// walks from reading to reading in exact arithmetic, and also calls none of the library's code.
+
+import math { pi }
+import random { Rng }
+import ../plugs { plan }
+import ../src/caliper { Casing, Hole, Reading }
+import ../src/cement { Cement, CubicFeet }
+import ../src/placing { Placing }
+import ../src/pumping { Pipe, Pumping }
+import ../src/row { Job, Outcome, Row }
+import ../src/units { Barrels, Feet, Inches, Span }
+import ../src/well { Well }
+
+type Case { hole: Hole, log: List<Reading>, job: Job, zones: List<Span> }
+
+// The model's depths are in hundredths of a foot. A stretch has no diameter if it's unmeasured.
+type Stretch { top: Int, bottom: Int, diameter: Inches? = none, is_sound: Bool = false }
+type Model { depth: Int, stretches: List<Stretch>, job: Job }
+
+// Its volumes count 10^-17 cubic inches, which makes these whole. A thread is 0.001 in across and
+// 0.12 in long, so it holds 3 * pi * 10^-8 cubic inches, and pi is taken to nine places.
+const thread: i128 = 3 * 3_141_592_654
+const cubic_inch: i128 = 100_000_000_000_000_000
+const cubic_foot: i128 = 12 * 12 * 12 * cubic_inch
+const barrel: i128 = 42 * 231 * cubic_inch
+
+fn span(top: Int, bottom: Int) -> Span { Span { top: Feet.units(top), bottom: Feet.units(bottom) } }
+
+fn cylinder(diameter: Inches, length: Int) -> i128 {
+  i128(diameter.units * diameter.units * length) * thread
+}
+
+fn barrels_down(volume: i128) -> Barrels { Barrels.units(Int(volume * 100 / barrel)) }
+fn nearest_barrels(volume: i128) -> Barrels { barrels_down(volume + barrel / 200) }
+
+fn Case.model(self) -> Model {
+  (shoe, depth) = (@hole.casing?.shoe.units else 0, @hole.total_depth.units)
+  rock = @log.filter(r => r.diameter > 0 and (@hole.casing is none or r.depth.units > shoe))
+  var stretches: List<Stretch> = [
+    Stretch { top: 0, bottom: shoe, diameter: @hole.casing?.inside, is_sound: true },
+  ]
+
+  for at in 0..=rock.size {
+    top = rock.get(at - 1)?.depth.units else shoe
+    bottom = rock.get(at)?.depth.units else depth
+    if rock.is_empty() or bottom - top > @hole.max_gap.units {
+      stretches.push(Stretch { top, bottom })
+    } else {
+      stretches.push(@measured(top, (top + bottom) / 2, rock[max(at - 1, 0)].diameter))
+      stretches.push(@measured((top + bottom) / 2, bottom, rock[min(at, rock.size - 1)].diameter))
+    }
+  }
+
+  Model { depth, stretches: stretches.filter(s => s.top < s.bottom), job: @job }
+}
+
+fn Case.measured(self, top: Int, bottom: Int, diameter: Inches) -> Stretch {
+  Stretch { top, bottom, diameter, is_sound: diameter <= @hole.washout_diameter }
+}
+
+fn Model.between(self, top: Int, bottom: Int) -> List<Stretch> {
+  @stretches.filter(s => s.top < bottom and top < s.bottom)
+}
+
+fn Model.gaps(self, top: Int, bottom: Int) -> List<Span> {
+  @between(top, bottom).filter(s => s.diameter is none).map(s => span(s.top, s.bottom))
+}
+
+fn Model.volume(self, top: Int, bottom: Int) -> i128 {
+  @between(top, bottom).sum(s => {
+    cylinder(s.diameter else panic("it's measured"), min(s.bottom, bottom) - max(s.top, top))
+  })
+}
+
+// Lists the runs of sound hole that are long enough for a seat, and moves each end to the nearest.
+fn Model.place(self, zone: Span) -> Span {
+  Placing { margin, seat, max_shift } = @job.placing
+  length = min(seat.units, @depth)
+  var runs = List<Stretch>(), run_top = 0
+  for flaw in @stretches.filter(s => not s.is_sound) + [Stretch { top: @depth, bottom: @depth }] {
+    if flaw.top - run_top >= length { runs.push(Stretch { top: run_top, bottom: flaw.top }) }
+    run_top = flaw.bottom
+  }
+
+  top = max(zone.top.units - max(margin, seat).units, 0)
+  bottom = min(zone.bottom.units + max(margin, seat).units, @depth)
+  up = runs.filter(run => run.top <= top).map(run => max(top + length - run.bottom, 0))
+  down = runs.filter(run => run.bottom >= bottom).map(run => max(run.top + length - bottom, 0))
+  span(top - least_shift(up, max_shift), bottom + least_shift(down, max_shift))
+}
+
+fn least_shift(shifts: [Int], limit: Feet) -> Int {
+  shifts.filter(shift => shift <= limit.units).min() else 0
+}
+
+// Pours the slurry in from the bottom, and returns where it stops and how much is left. It stops
+// just inside a gap. `steel` is what 0.01 ft of the pipe takes up.
+fn Model.pour(self, bottom: Int, slurry: i128, steel: i128) -> (Int, i128) {
+  var top = bottom, left = slurry
+  for stretch in reverse @between(0, bottom) {
+    if left <= 0 { break }
+    diameter = stretch.diameter else return (top - 1, left)
+    room = cylinder(diameter, 1) - steel
+    rise = min((left + room - 1) / room, i128(top - stretch.top))
+    top -= Int(rise)
+    left -= rise * room
+  }
+
+  (top, max(left, 0))
+}
+
+fn Model.outcome(self, plug: Span) -> Outcome {
+  Job { pipe, cement, placing } = @job
+  (top, bottom) = (plug.top.units, plug.bottom.units)
+  gaps = @gaps(top, bottom)
+  if not gaps.is_empty() { return :refused(:unmeasured(gaps)) }
+
+  if @between(0, bottom).first_where(s => s.diameter is some(d) and d <= pipe.outside) is some(s) {
+    return :refused(:too_tight(Feet.units(s.top)))
+  }
+
+  (seat, shift) = (placing.seat.units, placing.max_shift.units)
+  if @between(top, top + seat).any(s => not s.is_sound) {
+    return :refused(:no_seat(span(max(top - shift, 0), min(top + seat, @depth))))
+  }
+
+  if @between(bottom - seat, bottom).any(s => not s.is_sound) {
+    return :refused(:no_seat(span(max(bottom - seat, 0), min(bottom + shift, @depth))))
+  }
+
+  sack = i128(cement.sack_yield.units) * cubic_foot / 1000
+  wanted = @volume(top, bottom) * i128(100 + cement.excess_percent)
+  sacks = (wanted + 100 * sack - 1) / (100 * sack)
+
+  // Slurry is counted in whole threads. That only shows in a hole that's as thin as a hair.
+  slurry = sacks * sack / thread * thread
+  (top_in, left) = @pour(bottom, slurry, cylinder(pipe.outside, 1) - cylinder(pipe.inside, 1))
+  met = @gaps(top_in, bottom)
+  if not met.is_empty() { return :refused(:unmeasured(met)) }
+
+  :planned(Pumping {
+    sacks: Int(sacks),
+    slurry: nearest_barrels(slurry),
+    top_pipe_in: Feet.units(top_in),
+    top_pipe_out: Feet.units(@pour(bottom, slurry, 0).0),
+    water: barrels_down(cylinder(pipe.inside, top_in)),
+    top_up: nearest_barrels(left),
+  })
+}
+
+// Starts a row with the deepest plug that's left, and takes in the next for as long as they meet.
+fn Model.plan(self, zones: [Span]) -> List<Row> {
+  var left = zones.map(zone => @place(zone)).sorted_by(plug => plug.bottom), rows = List<Row>()
+  while left.pop() is some(plug) {
+    outcome = @outcome(plug)
+    reach = if outcome is :planned(pumping) { pumping.top_pipe_out } else { plug.top }
+    if left.last() is some(next) and next.bottom >= reach {
+      left[left.size - 1] = Span { top: min(next.top, plug.top), bottom: plug.bottom }
+    } else {
+      rows.push(Row { plug, outcome })
+    }
+  }
+
+  rows
+}
+
+// The cubic feet in a plug, by the textbook's formula and the real pi.
+fn Model.cubic_feet(self, plug: Span) -> F64 {
+  @between(plug.top.units, plug.bottom.units).sum(s => {
+    length = min(s.bottom, plug.bottom.units) - max(s.top, plug.top.units)
+    pi / 4.0 * (F64(s.diameter else panic("it's measured")) / 12.0).powi(2) * F64(length) / 100.0
+  })
+}
+
+// Plans the case both ways, and returns its rows.
+fn Case.compare(self) -> List<Row> {
+  (well, model) = (Well(@hole, @log), @model())
+  rows = plan(well, @job, @zones)
+  expect rows == model.plan(@zones)
+
+  // Neither the order of the zones nor a repeated one changes the table.
+  expect plan(well, @job, @zones.reversed() + @zones) == rows
+
+  for row in rows {
+    :planned(pumping) = row.outcome else continue
+    volume = model.volume(row.plug.top.units, row.plug.bottom.units)
+    expect well.barrels_in(row.plug) == nearest_barrels(volume)
+    expect F64(pumping.sacks) * F64(@job.cement.sack_yield)
+      >= model.cubic_feet(row.plug) * (1.0 + F64(@job.cement.excess_percent) / 100.0)
+  }
+
+  rows
+}
+
+// Expects at least this many rows of each kind, so that agreeing with the model means something.
+fn expect_every_kind(rows: [Row], least: Int) {
+  expect rows.count(row => row.outcome is :planned(pumping) and pumping.water > 0) >= 10 * least
+  expect rows.count(row => row.outcome is :planned(pumping) and pumping.top_up > 0) >= least
+  expect rows.count(row => row.outcome is :refused(:too_tight(_))) >= least
+  expect rows.count(row => row.outcome is :refused(:no_seat(_))) >= least
+  for is_above_plug in [false, true] {
+    expect rows.count(row => {
+      row.outcome is :refused(:unmeasured(gaps))
+        and (gaps[0].bottom <= row.plug.top) == is_above_plug
+    }) >= least
+  }
+}
+
+fn feet(edit rng: Rng, low: Feet, high: Feet) -> Feet {
+  Feet.units(rng.between(low.units, high.units))
+}
+
+// A reading every 6 in to 2 ft, in beds that are mostly near the bit's size.
+fn real_log(edit rng: Rng, total_depth: Feet, bit: Int) -> List<Reading> {
+  step = feet(edit rng, 0.5, 2)
+  var log = List<Reading>(), depth = feet(edit rng, 0, 3)
+  while depth <= total_depth {
+    (narrowest, widest) = match rng.below(600) {
+      0 => (1500, 3500)
+      1..=24 => (-999_250, -999_250)
+      25..=120 => (bit, 3 * bit)
+      else => (bit - 125, bit + 1500)
+    }
+
+    thickest: Feet = if rng.chance(0.3) { 6 } else { 250 }
+    bed_bottom = min(depth + feet(edit rng, 0, thickest), total_depth)
+    while depth <= bed_bottom {
+      log.push(Reading { depth, diameter: Inches.units(rng.between(narrowest, widest)) })
+      depth += step
+    }
+  }
+
+  log
+}
+
+const bits = [6125, 7875, 8500, 12_250, 17_500]
+
+const pipes = [
+  Pipe { outside: 2.375, inside: 1.995 },
+  Pipe { outside: 2.875, inside: 2.441 },
+  Pipe { outside: 5, inside: 4.276 },
+]
+
+fn real_case(seed: u64) -> Case {
+  var rng = random.new(seed)
+  total_depth = feet(edit rng, 500, 20_000)
+  bit = bits[rng.below(bits.size)]
+  casing = Casing {
+    shoe: feet(edit rng, 40, min(total_depth, 3000)),
+    inside: Inches.units(bit + 400),
+  }
+
+  hole = Hole {
+    total_depth,
+    casing: if rng.chance(0.7) { casing } else { none },
+    washout_diameter: Inches.units(bit + rng.between(2000, 5000)),
+    max_gap: feet(edit rng, 3, 10),
+  }
+
+  job = Job {
+    pipe: pipes[rng.below(pipes.size)],
+    cement: Cement {
+      sack_yield: CubicFeet.units(rng.between(1000, 2500)),
+      excess_percent: rng.between(0, 100),
+    },
+    placing: Placing {
+      margin: feet(edit rng, 25, 100),
+      seat: feet(edit rng, 5, 50),
+      max_shift: feet(edit rng, 0, 200),
+    },
+  }
+
+  // Some zones start at the surface, and some end on the bottom.
+  zones = List.filled_by(rng.between(1, 12), _ => {
+    top = feet(edit rng, -400, total_depth + 400).clamp(0, total_depth - 10)
+    Span { top, bottom: min(top + feet(edit rng, 10, 300), total_depth) }
+  })
+
+  Case { hole, log: real_log(edit rng, total_depth, bit), job, zones }
+}
+
+test "a real well's plan agrees with the model" (seed: u64) { _ = real_case(seed).compare() }
+
+test "the real wells have every kind of outcome" {
+  var rows = List<Row>()
+  for seed in 0..150 { rows.append(real_case(u64(seed)).compare()) }
+
+  expect_every_kind(rows, 5)
+  expect rows.count(row => row.outcome is :planned(_) and row.plug.top > 15_000) >= 5
+}
