@@ -1,6 +1,7 @@
-// Compares whole plans with a plain model, on wells of real sizes. The model in model.tests can't
-// go that deep, since it visits every 0.01 ft and its floats would blur the last digit. This one
-// walks from reading to reading in exact arithmetic, and also calls none of the library's code.
+// Compares whole plans with a plain model, on wells of real sizes and at the limits. The model in
+// model.tests can't go that deep, since it visits every 0.01 ft and its floats would blur the last
+// digit. This one walks from reading to reading in exact arithmetic, and also calls none of the
+// library's code.
 
 import math { pi }
 import random { Rng }
@@ -217,7 +218,7 @@ fn real_log(edit rng: Rng, total_depth: Feet, bit: Int) -> List<Reading> {
   step = feet(edit rng, 0.5, 2)
   var log = List<Reading>(), depth = feet(edit rng, 0, 3)
   while depth <= total_depth {
-    (narrowest, widest) = match rng.below(600) {
+    (least, most) = match rng.below(600) {
       0 => (1500, 3500)
       1..=24 => (-999_250, -999_250)
       25..=120 => (bit, 3 * bit)
@@ -227,7 +228,7 @@ fn real_log(edit rng: Rng, total_depth: Feet, bit: Int) -> List<Reading> {
     thickest: Feet = if rng.chance(0.3) { 6 } else { 250 }
     bed_bottom = min(depth + feet(edit rng, 0, thickest), total_depth)
     while depth <= bed_bottom {
-      log.push(Reading { depth, diameter: Inches.units(rng.between(narrowest, widest)) })
+      log.push(Reading { depth, diameter: Inches.units(rng.between(least, most)) })
       depth += step
     }
   }
@@ -289,4 +290,94 @@ test "the real wells have every kind of outcome" {
 
   expect_every_kind(rows, 5)
   expect rows.count(row => row.outcome is :planned(_) and row.plug.top > 15_000) >= 5
+}
+
+// The largest depth, diameter and yield that the library takes, in their smallest steps.
+const deepest = 100_000_00
+const widest = 200_000
+const largest_yield = 100_000
+
+// Returns a number that's at an end of the range, or just inside one, or of any magnitude.
+fn extreme(edit rng: Rng, low: Int, high: Int) -> Int {
+  inward = match rng.below(4) {
+    0 => 0
+    1 => min(rng.below(4), high - low)
+    else => rng.between(0, (high - low) >> rng.below(16))
+  }
+
+  if rng.chance(0.5) { low + inward } else { high - inward }
+}
+
+fn extreme_log(edit rng: Rng, depth: Int, narrowest: Int) -> List<Reading> {
+  var depths = List.filled_by(rng.below(12), _ => extreme(edit rng, 0, depth)).sorted()
+  depths.dedup()
+  depths.map(at => {
+    diameter = match rng.below(20) {
+      0 => -extreme(edit rng, 0, 999_250)
+      1 => extreme(edit rng, 1, narrowest)
+      else => extreme(edit rng, narrowest, widest)
+    }
+
+    Reading { depth: Feet.units(at), diameter: Inches.units(diameter) }
+  })
+}
+
+fn extreme_case(seed: u64) -> Case {
+  var rng = random.new(seed)
+  depth = extreme(edit rng, 1, deepest)
+  outside = extreme(edit rng, 2, widest)
+
+  // Most of the hole lets the pipe through, if only just, or few plugs would be planned.
+  narrowest = min(outside + 1, widest)
+  casing = Casing {
+    shoe: Feet.units(extreme(edit rng, 1, depth)),
+    inside: Inches.units(extreme(edit rng, outside, widest)),
+  }
+
+  hole = Hole {
+    total_depth: Feet.units(depth),
+    casing: if rng.chance(0.3) { casing } else { none },
+    washout_diameter: Inches.units(
+      if rng.chance(0.5) { widest } else { extreme(edit rng, 1, widest) }
+    ),
+    max_gap: Feet.units(extreme(edit rng, 1, if rng.chance(0.5) { depth } else { deepest })),
+  }
+
+  // If they were always drawn from their whole range, nearly every plug would fill the hole.
+  longest = if rng.chance(0.25) { deepest } else { 1 + depth / 50 }
+  job = Job {
+    pipe: Pipe {
+      outside: Inches.units(outside),
+      inside: Inches.units(extreme(edit rng, 1, outside - 1)),
+    },
+    cement: Cement {
+      sack_yield: CubicFeet.units(extreme(edit rng, 1, largest_yield)),
+      excess_percent: extreme(edit rng, 0, 1000),
+    },
+    placing: Placing {
+      margin: Feet.units(extreme(edit rng, 0, longest)),
+      seat: Feet.units(extreme(edit rng, 1, longest)),
+      max_shift: Feet.units(extreme(edit rng, 0, deepest)),
+    },
+  }
+
+  zones = List.filled_by(rng.between(1, 6), _ => {
+    top = extreme(edit rng, 0, depth - 1)
+    span(top, min(top + extreme(edit rng, 1, longest), depth))
+  })
+
+  Case { hole, log: extreme_log(edit rng, depth, narrowest), job, zones }
+}
+
+test "a plan at the limits agrees with the model" (seed: u64) { _ = extreme_case(seed).compare() }
+
+test "the plans at the limits have every kind of outcome, and the largest numbers" {
+  var rows = List<Row>()
+  for seed in 0..40_000 { rows.append(extreme_case(u64(seed)).compare()) }
+
+  expect_every_kind(rows, 50)
+  expect rows.any(row => row.outcome is :planned(_) and row.plug == span(0, deepest))
+  expect rows.any(row => row.outcome is :planned(_) and row.plug == span(0, 1))
+  expect rows.any(row => row.outcome is :planned(pumping) and pumping.sacks > 200_000_000_000)
+  expect rows.any(row => row.outcome is :planned(pumping) and pumping.water > 3_800_000)
 }
