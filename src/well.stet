@@ -74,7 +74,15 @@ pub fn Well.gaps_in(self, span: Span) -> List<Span> {
   claim @are_gaps_in(result, span)
 
   proof gaps_are_listed(self)
-  @gaps.filter(gap => gap.overlaps(span))
+  crossed = @gaps.filter(gap => gap.overlaps(span))
+
+  // Without this step, the proof takes a long search.
+  prove every section in @sections {
+    if section.wall is :unmeasured and section.span.overlaps(span) { crossed.has(section.span) }
+  }
+
+  prove every gap in crossed { @is_gap(gap) and gap.overlaps(span) }
+  crossed
 }
 
 // Returns the deepest unmeasured stretch that the span crosses.
