@@ -120,6 +120,7 @@ fn merge(well: Well, job: Job, places: [Span]) -> List<Row> {
       every i in at..places.size { places[i].bottom <= row.plug.bottom }
     }
 
+    // A plug only grows to a place's top, and only when that place meets it or its cement.
     invariant every row in rows { is_made_of(row.plug, places) }
     invariant every row in rows { cannot_stop_sooner(well, job, row.plug, places) }
     invariant if rows.last() is some(last) {
@@ -129,7 +130,6 @@ fn merge(well: Well, job: Job, places: [Span]) -> List<Row> {
     var plug = place
     if rows.last() is some(below) and place.bottom >= below.highest() {
       plug = Span { top: min(place.top, below.plug.top), bottom: below.plug.bottom }
-      proof merge_was_needed(well, job, places, at, below, plug)
       _ = rows.pop()
     }
 
@@ -212,13 +212,4 @@ spec fn are_apart(rows: [Row]) -> Bool {
 spec fn is_above(plug: Span, row: Row) -> Bool {
   plug.bottom < row.plug.top
     and if row.outcome is :planned(pumping) { plug.bottom < pumping.top_pipe_out }
-}
-
-proof fn merge_was_needed(well: Well, job: Job, places: [Span], at: Int, below: Row, plug: Span) {
-  require 0 <= at < places.size, job.is_right(well, below), not is_above(places[at], below)
-  require cannot_stop_sooner(well, job, below.plug, places)
-  require plug.top == min(places[at].top, below.plug.top), plug.bottom == below.plug.bottom
-  require every done in places[..at] { below.plug.top <= done.top }
-  require every i in at..places.size { places[i].bottom <= places[at].bottom }
-  claim cannot_stop_sooner(well, job, plug, places)
 }

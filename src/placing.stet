@@ -1,7 +1,7 @@
 // Chooses where a plug's ends go, so that it covers its zone and seals against sound hole.
 
 import ./units { Depth, Feet, Length, Span }
-import ./well { Well, in_order }
+import ./well { Well }
 
 pub data Placing {
   // How far a plug has to reach above and below its zone.
@@ -175,14 +175,4 @@ pub proof fn no_seat_is_overlooked(placing: Placing, well: Well, plug: Span, sea
   }
 
   claim not placing.has_seat_in(well, searched)
-
-  in_order(well.sections, well.total_depth)
-  prove every section in well.sections { section.span.bottom <= well.total_depth }
-  prove every stretch: Span {
-    if stretch.bottom <= well.total_depth
-        and stretch.bottom - stretch.top >= min(placing.seat, well.total_depth)
-        and well.is_sound(stretch.top, stretch.bottom) {
-      placing.is_top_seated(well, stretch.top) and placing.is_bottom_seated(well, stretch.bottom)
-    }
-  }
 }

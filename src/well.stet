@@ -81,7 +81,6 @@ pub fn Well.gaps_in(self, span: Span) -> List<Span> {
     if section.wall is :unmeasured and section.span.overlaps(span) { crossed.has(section.span) }
   }
 
-  prove every gap in crossed { @is_gap(gap) and gap.overlaps(span) }
   crossed
 }
 
@@ -96,12 +95,7 @@ pub fn Well.last_gap_in(self, span: Span) -> Span? {
     }
   }
 
-  gaps = @gaps_in(span)
-  prove every section in @sections {
-    if section.wall is :unmeasured and section.span.overlaps(span) { gaps.has(section.span) }
-  }
-
-  gaps.last()
+  @gaps_in(span).last()
 }
 
 // Returns as much of these depths as is inside the hole.
@@ -266,8 +260,6 @@ pub proof fn holds_the_pipe(well: Well, pipe: Diameter, depth: Depth) {
     sections[..n].sum(s => part_above(s, depth))
       >= pipe.units * pipe.units * min(depth, sections[n - 1].span.bottom).units
   }
-
-  prove sections.sum(s => part_above(s, 0)) == 0
 }
 
 proof fn gaps_are_listed(well: Well) {
@@ -280,7 +272,7 @@ proof fn gaps_are_listed(well: Well) {
   in_order(well.sections, well.total_depth)
 }
 
-pub proof fn in_order(sections: [Section], depth: Feet) {
+proof fn in_order(sections: [Section], depth: Feet) {
   require run_down_to(sections, depth)
   claim every j in 0..sections.size {
     every i in 0..j { sections[i].span.bottom <= sections[j].span.top }
