@@ -52,26 +52,55 @@ dist/c/plugs.h describes every field.
 [NOTES.md](NOTES.md) has the choices that were made where the spec is silent.
 
 ## What's proved
-For every input that's in range:
+These hold for every input that's in range. They're about the hole as step 1 builds it from the log, and
+they stop at the values that the library returns.
+
+**The hole**
+- It's built as step 1 says, and each unmeasured stretch runs the whole way between two readings, or to
+  an end of the open hole.
+- A log or a list of zones is only refused if something is wrong with it, and the error names the first
+  reading or zone that's wrong.
+- `barrels_in` gives the volume of any measured span in the hole, to the nearest 0.01 barrel.
+
+**Where plugs go**
 - Every zone and its margin, as far as the hole goes, lies inside one row's plug.
 - No plug overlaps another, or the set cement of one below it.
-- The hole is built as step 1 says, and a log is only refused if something is wrong with it.
+- Every row has a zone, and each of its ends is where step 2 puts an end for one of its zones. That's the
+  nearest seat within reach, or where the search began if there's none.
+- Plugs are merged only when they must be. If a row had stopped at the top of one of its deeper parts, it
+  or its set cement would have met another zone's plug.
+- A planned plug's ends are seated and never in badly washed-out rock, even at the surface or the bottom.
+  The pipe fits through all the measured hole down to it.
+
+**What's pumped**
 - A planned plug has the fewest whole sacks that fill it with the excess. Both cement tops are right to
-  0.01 ft. Its water is what the pipe holds above the cement, rounded down to 0.01 barrel.
-- Neither a planned plug nor its cement with the pipe in crosses an unmeasured stretch. A plug that
-  crosses any is refused, and names them all.
-- A planned plug's ends are seated, even at the surface or the bottom, and the pipe fits through all
-  the measured hole down to it. A plug is refused only for a reason in step 5.
-- Each zone's plug, before merging, takes the nearest seats that are within reach.
-- Building a well and planning always end, and nothing panics, unless memory runs out.
+  0.01 ft, and the cement never rises as the pipe comes out.
+- Its water is what the pipe holds above the cement, rounded down to 0.01 barrel.
+- `slurry` is what the sacks make, and `top_up` is the part that doesn't fit in the hole with the pipe in,
+  each to the nearest 0.01 barrel. `top_up` is never more than `slurry`, and is 0 if there's any water.
+
+**Refusals**
+- Neither a planned plug nor its cement crosses an unmeasured stretch. A plug that crosses any is refused,
+  and names them all, from the surface down. If only its cement does, it names the first that it meets.
+- A plug is refused only for a reason in step 5, and gives the first in the order that NOTES.md lists.
+- A tight hole is named at the first depth that the pipe can't pass.
+- A refusal for no seat names the depths from the seat that an end lacks, out to as far as that end may
+  move, and there's no seat anywhere in them.
+
+Building a well and planning always end, and nothing panics, unless memory runs out.
+
+## What's checked at run time
+The ranges of the settings and the zones, on each call from C.
 
 ## What's only tested
 - The constants for pi, feet and barrels, which the proofs take as given. Tests compare them with
-  figures that were worked out separately.
-- That plugs are merged only when they have to be, and that a merged plug ends where its parts did.
-- The `slurry` and `top_up` columns, the number that `barrels_in` returns, the depths named for a tight
-  hole or a missing seat, which reading or zone an error names, and the messages.
+  figures that were worked out separately, and check that the sacks are enough by the real pi.
+- That the table is the same when the zones are reversed or repeated.
+- The messages.
 - The C interface, by [hosts/c/tests.c](hosts/c/tests.c). That includes the largest log, of ten million
   readings, which takes about a second and 470 MB with 10,000 zones.
 
-[tests/model.tests](tests/model.tests) also compares whole tables with a slow, plain model, on random wells.
+Two slow, plain models also check whole tables, on random wells. [tests/model.tests](tests/model.tests)
+looks at every 0.01 ft of a tiny one. [tests/full_size.tests](tests/full_size.tests) draws wells of up to
+20,000 ft with real bits and pipes, and others at the ends of each setting's range. No test uses a log
+from a real well.
