@@ -63,3 +63,23 @@ test "a zone below the bottom fails the whole plan" {
     index: 1,
   }
 }
+
+test "a tight reading refuses the plugs below it, even if it's alone between two long gaps" {
+  well = well_with([(480, 520, 0), (500, 501, 2)])
+  expect plan(well, usual_job, [span(1050, 1150)])
+    == [Row { plug: span(1000, 1200), outcome: :refused(:too_tight(500.5)) }]
+  expect plan(well, usual_job, [span(200, 300)]) is [above] and above.outcome is :planned(_)
+}
+
+test "a tight reading refuses the plugs below it, even if the next is only 0.01 ft deeper" {
+  // The reading is at the surface, or is the first after a long gap.
+  depth: Feet = each(0, 1500)
+  hole = Hole { total_depth: 2000, casing: none, washout_diameter: 12, max_gap: 1000 }
+  well = Well(hole, [
+    Reading { depth, diameter: 2 },
+    Reading { depth: depth + 0.01, diameter: 8.5 },
+    Reading { depth: depth + 500, diameter: 8.5 },
+  ])
+  expect plan(well, usual_job, [span(depth + 200, depth + 300)]) is [row]
+    and row.outcome == :refused(:too_tight(depth))
+}
