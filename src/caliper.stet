@@ -215,7 +215,7 @@ spec fn Hole.has_reading_at(self, depth: Depth, readings: [Reading]) -> Bool {
   any r in readings { @is_of_rock(r) and r.depth == depth }
 }
 
-spec fn Hole.is_of_rock(self, reading: Reading) -> Bool {
+pub spec fn Hole.is_of_rock(self, reading: Reading) -> Bool {
   reading.diameter > 0 and (@casing is none or reading.depth > (@casing?.shoe else 0))
 }
 

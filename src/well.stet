@@ -33,6 +33,22 @@ export fn Well.new(hole: Hole, readings: [Reading]) -> Well fails BadLog {
     result.total_depth == hole.total_depth and hole.is_described_by(result.sections, readings)
   }
 
+  // **No reading is lost.** A plan only sees the well, so the well has to heed every warning in the
+  // log.
+  claim if succeeds {
+    every reading in readings {
+      if hole.is_of_rock(reading) { result.stops_wider_pipes_at(reading) }
+    }
+  }
+
+  claim if succeeds {
+    every reading in readings {
+      if hole.is_of_rock(reading) and reading.diameter > hole.washout_diameter {
+        result.has_no_seat_across(reading.depth)
+      }
+    }
+  }
+
   sections = caliper.sections_of(hole, readings)
   var volumes_above = List<HoleVolume>(), volume = 0
   for index, section in sections {
@@ -216,6 +232,21 @@ pub spec fn Well.is_clear(self, pipe: Diameter, depth: Depth) -> Bool {
 pub spec fn Well.is_first_tight_spot(self, pipe: Diameter, depth: Depth) -> Bool {
   @is_clear(pipe, depth) and any section in @sections {
     section.span.top == depth and section.wall is :sound(d) | :washed_out(d) and d <= pipe
+  }
+}
+
+// Whether a pipe has to be narrower than the reading to get below it.
+spec fn Well.stops_wider_pipes_at(self, reading: Reading) -> Bool {
+  every pipe: Diameter {
+    every depth: Depth {
+      if reading.depth < depth and @is_clear(pipe, depth) { pipe < reading.diameter }
+    }
+  }
+}
+
+spec fn Well.has_no_seat_across(self, depth: Feet) -> Bool {
+  every seat: Span {
+    not (seat.top < depth < seat.bottom and @is_sound(seat.top, seat.bottom))
   }
 }
 

@@ -175,6 +175,19 @@ fn Model.cubic_feet(self, plug: Span) -> F64 {
   })
 }
 
+// Checks a planned plug against the log itself, since the model could lose the same readings as the
+// library.
+fn Case.expect_no_warning(self, plug: Span) {
+  seat = @job.placing.seat
+  for Reading { depth, diameter } in @log {
+    if diameter <= 0 or (@hole.casing is some(casing) and depth <= casing.shoe) { continue }
+    if depth < plug.bottom { expect diameter > @job.pipe.outside }
+    if plug.top < depth < plug.top + seat or plug.bottom - seat < depth < plug.bottom {
+      expect diameter <= @hole.washout_diameter
+    }
+  }
+}
+
 // Plans the case both ways, and returns its rows.
 fn Case.compare(self) -> List<Row> {
   (well, model) = (Well(@hole, @log), @model())
@@ -186,6 +199,7 @@ fn Case.compare(self) -> List<Row> {
 
   for row in rows {
     :planned(pumping) = row.outcome else continue
+    @expect_no_warning(row.plug)
     volume = model.volume(row.plug.top.units, row.plug.bottom.units)
     expect well.barrels_in(row.plug) == nearest_barrels(volume)
     expect F64(pumping.sacks) * F64(@job.cement.sack_yield)
