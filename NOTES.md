@@ -30,6 +30,7 @@ SPEC.md is a brief, and leaves these open. Each has the answer that the library 
 ## Other rules
 - The stretches from the surface or the shoe to the first reading, and from the last reading to the total
   depth, are gaps like any other. A short one takes the diameter of its one reading.
+- The point halfway between two readings is rounded toward the surface, to 0.01 ft.
 - There's one string of casing at most, which starts at the surface. Readings at or above its shoe are
   checked, and then ignored.
 - A reading whose diameter is zero or less is skipped, whatever its depth. Any other that's out of order,
@@ -43,8 +44,8 @@ SPEC.md is a brief, and leaves these open. Each has the answer that the library 
   Other rows aren't affected.
 - A refusal gives one reason, the first of these: the plug crosses a gap, the pipe can't pass, the top has
   no seat, the bottom has no seat, the cement rises into a gap.
-- One reading that's no wider than the pipe refuses every plug below it. Unmeasured hole above a plug is
-  taken to let the pipe through.
+- One reading of the rock that's no wider than the pipe refuses every plug below it, even if the hole is
+  unmeasured on both sides of it. Otherwise, unmeasured hole above a plug is taken to let the pipe through.
 - Cement tops count all of the slurry, including the excess and the rest of the last sack.
 - Slurry that would overflow at the surface with the pipe in is given as `top_up`. It's part of the
   sacks, and isn't in addition to them.

@@ -65,10 +65,7 @@ pub fn sections_of(hole: Hole, readings: [Reading]) -> List<Section> fails BadLo
       top == hole.shoe() and every done in readings[..index] { not hole.is_of_rock(done) }
     }
 
-    if reading.diameter <= 0 { continue }
-
-    // Down to the shoe, the caliper only measures the casing, whose size is known.
-    if hole.casing is some(casing) and reading.depth <= casing.shoe { continue }
+    if hole.ignores(reading) { continue }
 
     wall = hole.wall(reading.diameter)
     hole.bridge(edit sections, top, reading.depth, above else wall, wall)
@@ -78,6 +75,27 @@ pub fn sections_of(hole: Hole, readings: [Reading]) -> List<Section> fails BadLo
   last = above else :unmeasured
   hole.bridge(edit sections, top, hole.total_depth, last, last)
   sections
+}
+
+// A reading of the rock that's narrower than all those above it.
+pub data Narrowing { depth: Depth, diameter: Diameter }
+
+// The sections can't say on their own where a pipe stops, since a reading may stand for no length
+// of hole, as one between two long gaps does.
+pub fn narrowings_of(hole: Hole, readings: [Reading]) -> List<Narrowing> {
+  proved require hole.is_good_log(readings)
+  claim hole.are_narrowings(result, readings)
+
+  var narrowings = List<Narrowing>()
+  for index, reading in readings {
+    invariant hole.are_narrowings(narrowings, readings[..index])
+
+    if hole.ignores(reading) { continue }
+    if narrowings.last() is some(above) and above.diameter <= reading.diameter { continue }
+    narrowings.push(Narrowing { depth: reading.depth, diameter: reading.diameter })
+  }
+
+  narrowings
 }
 
 fn check_log(hole: Hole, readings: [Reading]) fails BadLog {
@@ -100,6 +118,11 @@ fn check_log(hole: Hole, readings: [Reading]) fails BadLog {
 
 // Returns where the open hole begins.
 fn Hole.shoe(self) -> Depth { @casing?.shoe else 0 }
+
+// Down to the shoe, the caliper only measures the casing, whose size is known.
+fn Hole.ignores(self, reading: Reading) -> Bool {
+  reading.diameter <= 0 or (@casing is some(casing) and reading.depth <= casing.shoe)
+}
 
 fn Hole.wall(self, diameter: Diameter) -> Wall {
   if diameter > @washout_diameter { :washed_out(diameter) } else { :sound(diameter) }
@@ -164,6 +187,20 @@ spec fn Hole.is_good_until(self, at: Size, readings: [Reading]) -> Bool {
 
 pub spec fn Hole.is_described_by(self, sections: [Section], readings: [Reading]) -> Bool {
   run_down_to(sections, @total_depth) and every section in sections { @is_true(section, readings) }
+}
+
+// Whether each is a reading of the rock, and no such reading is narrower than all those down to it.
+pub spec fn Hole.are_narrowings(self, narrowings: [Narrowing], readings: [Reading]) -> Bool {
+  (every n in narrowings {
+    any r in readings {
+      @is_of_rock(r) and r.depth == n.depth and r.diameter == n.diameter
+    }
+  })
+    and every r in readings {
+      if @is_of_rock(r) {
+        any n in narrowings { n.depth <= r.depth and n.diameter <= r.diameter }
+      }
+    }
 }
 
 // Whether the sections run in order from the surface to `depth`, with nothing left out.

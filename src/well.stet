@@ -1,6 +1,6 @@
 // A well's shape, with a running volume from the surface down.
 
-import ./caliper { BadLog, Hole, Reading, Section, Wall, run_down_to }
+import ./caliper { BadLog, Hole, Narrowing, Reading, Section, Wall, run_down_to }
 import ./units {
   Barrels, Depth, Diameter, Feet, HoleVolume, Length, Span, area, barrels, is_nearest_to,
 }
@@ -13,6 +13,7 @@ pub type Well {
   volumes_above: List<HoleVolume>,
   // The unmeasured sections, from the surface down.
   pub readonly gaps: List<Span>,
+  narrowings: List<Narrowing>,
 }
   claim run_down_to(@sections, @total_depth)
   claim @volumes_above.size == @sections.size
@@ -30,7 +31,9 @@ export fn Well.new(hole: Hole, readings: [Reading]) -> Well fails BadLog {
   claim succeeds == hole.is_good_log(readings)
   claim if fails problem { hole.is_first_problem(problem, readings) }
   claim if succeeds {
-    result.total_depth == hole.total_depth and hole.is_described_by(result.sections, readings)
+    result.total_depth == hole.total_depth
+      and hole.is_described_by(result.sections, readings)
+      and hole.are_narrowings(result.narrowings, readings)
   }
 
   // **No reading is lost.** A plan only sees the well, so the well has to heed every warning in the
@@ -64,7 +67,17 @@ export fn Well.new(hole: Hole, readings: [Reading]) -> Well fails BadLog {
   }
 
   gaps = sections.filter(s => s.wall is :unmeasured).map(s => s.span)
-  Well { total_depth: hole.total_depth, sections, volumes_above, gaps }
+  narrowings = caliper.narrowings_of(hole, readings)
+  well = Well { total_depth: hole.total_depth, sections, volumes_above, gaps, narrowings }
+  prove every reading in readings {
+    if hole.is_of_rock(reading) and reading.diameter > hole.washout_diameter {
+      well.has_no_seat_across(reading.depth)
+    }
+  } by {
+    washout_is_kept(well, hole, readings, reading)
+  }
+
+  well
 }
 
 // Each span in `unmeasured` is a whole stretch that the log misses.
@@ -140,7 +153,7 @@ pub fn Well.flaw_in(self, span: Span) -> Span? {
   none
 }
 
-// Returns how deep a pipe can be run before it meets measured hole that's no wider than it is.
+// Returns how deep a pipe can be run before it meets a section or a reading that's too tight.
 pub fn Well.clear_depth(self, pipe: Diameter) -> Depth {
   claim every depth: Depth {
     if depth <= @total_depth { (depth <= result) == @is_clear(pipe, depth) }
@@ -150,7 +163,12 @@ pub fn Well.clear_depth(self, pipe: Diameter) -> Depth {
 
   proof in_order(@sections, @total_depth)
   tight = @sections.first_where(section => section.wall is :sound(d) | :washed_out(d) and d <= pipe)
-  tight?.span.top else @total_depth
+  var depth = tight?.span.top else @total_depth
+  for narrowing in @narrowings {
+    if narrowing.diameter <= pipe { depth = min(depth, narrowing.depth) }
+  }
+
+  depth
 }
 
 // The answer only means something if there's no gap between the two depths.
@@ -223,16 +241,19 @@ pub spec fn Well.is_sound(self, top: Feet, bottom: Feet) -> Bool {
 }
 
 pub spec fn Well.is_clear(self, pipe: Diameter, depth: Depth) -> Bool {
-  every section in @sections {
+  (every section in @sections {
     if section.span.top < depth and section.wall is :sound(d) | :washed_out(d) { d > pipe }
-  }
+  }) and every narrowing in @narrowings { narrowing.depth >= depth or narrowing.diameter > pipe }
 }
 
 // Whether the pipe passes all the measured hole above this depth, but not the hole just below it.
 pub spec fn Well.is_first_tight_spot(self, pipe: Diameter, depth: Depth) -> Bool {
-  @is_clear(pipe, depth) and any section in @sections {
+  starts_tight_section = any section in @sections {
     section.span.top == depth and section.wall is :sound(d) | :washed_out(d) and d <= pipe
   }
+
+  has_tight_reading = any n in @narrowings { n.depth == depth and n.diameter <= pipe }
+  @is_clear(pipe, depth) and (starts_tight_section or has_tight_reading)
 }
 
 // Whether a pipe has to be narrower than the reading to get below it.
@@ -290,6 +311,21 @@ pub proof fn holds_the_pipe(well: Well, pipe: Diameter, depth: Depth) {
   prove every n in 1..=sections.size {
     sections[..n].sum(s => part_above(s, depth))
       >= pipe.units * pipe.units * min(depth, sections[n - 1].span.bottom).units
+  }
+}
+
+// The hole just above a washed-out reading is either unmeasured, or is nearest to that reading.
+proof fn washout_is_kept(well: Well, hole: Hole, readings: [Reading], reading: Reading) {
+  require hole.is_good_log(readings), readings.has(reading)
+  require hole.is_described_by(well.sections, readings)
+  claim if hole.is_of_rock(reading) and reading.diameter > hole.washout_diameter {
+    well.has_no_seat_across(reading.depth)
+  }
+
+  if hole.is_of_rock(reading) and reading.diameter > hole.washout_diameter and reading.depth > 0 {
+    section = well.sections[well.sections.partition_point(s => s.span.bottom < reading.depth)]
+    prove section.span.top < reading.depth <= section.span.bottom
+    prove section.wall is not :sound(_)
   }
 }
 

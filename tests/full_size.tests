@@ -18,7 +18,7 @@ type Case { hole: Hole, log: List<Reading>, job: Job, zones: List<Span> }
 
 // The model's depths are in hundredths of a foot. A stretch has no diameter if it's unmeasured.
 type Stretch { top: Int, bottom: Int, diameter: Inches? = none, is_sound: Bool = false }
-type Model { depth: Int, stretches: List<Stretch>, job: Job }
+type Model { depth: Int, stretches: List<Stretch>, rock: List<Reading>, job: Job }
 
 // Its volumes count 10^-17 cubic inches, which makes these whole. A thread is 0.001 in across and
 // 0.12 in long, so it holds 3 * pi * 10^-8 cubic inches, and pi is taken to nine places.
@@ -54,7 +54,7 @@ fn Case.model(self) -> Model {
     }
   }
 
-  Model { depth, stretches: stretches.filter(s => s.top < s.bottom), job: @job }
+  Model { depth, stretches: stretches.filter(s => s.top < s.bottom), rock, job: @job }
 }
 
 fn Case.measured(self, top: Int, bottom: Int, diameter: Inches) -> Stretch {
@@ -118,9 +118,9 @@ fn Model.outcome(self, plug: Span) -> Outcome {
   gaps = @gaps(top, bottom)
   if not gaps.is_empty() { return :refused(:unmeasured(gaps)) }
 
-  if @between(0, bottom).first_where(s => s.diameter is some(d) and d <= pipe.outside) is some(s) {
-    return :refused(:too_tight(Feet.units(s.top)))
-  }
+  tight = @stretches.filter(s => s.diameter is some(d) and d <= pipe.outside).map(s => s.top)
+    + @rock.filter(r => r.diameter <= pipe.outside).map(r => r.depth.units)
+  if tight.min() is some(at) and at < bottom { return :refused(:too_tight(Feet.units(at))) }
 
   (seat, shift) = (placing.seat.units, placing.max_shift.units)
   if @between(top, top + seat).any(s => not s.is_sound) {
@@ -182,7 +182,7 @@ fn Case.expect_no_warning(self, plug: Span) {
   for Reading { depth, diameter } in @log {
     if diameter <= 0 or (@hole.casing is some(casing) and depth <= casing.shoe) { continue }
     if depth < plug.bottom { expect diameter > @job.pipe.outside }
-    if plug.top < depth < plug.top + seat or plug.bottom - seat < depth < plug.bottom {
+    if plug.top < depth < plug.top + seat or max(plug.bottom - seat, 0) < depth < plug.bottom {
       expect diameter <= @hole.washout_diameter
     }
   }

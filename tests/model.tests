@@ -15,15 +15,14 @@ import ../src/well { Well }
 
 // The model's depths are all in hundredths of a foot, and a cell is one of those.
 type Cell = measured(Inches, Bool) | missing(Span)
-type Model { cells: List<Cell>, job: Job }
+type Model { cells: List<Cell>, rock: List<Reading>, job: Job }
 
 fn span(top: Int, bottom: Int) -> Span { Span { top: Feet.units(top), bottom: Feet.units(bottom) } }
 
-fn cell_at(at: Int, hole: Hole, log: [Reading]) -> Cell {
+fn cell_at(at: Int, hole: Hole, rock: [Reading]) -> Cell {
   shoe = hole.casing?.shoe.units else 0
   if hole.casing is some(casing) and at < shoe { return :measured(casing.inside, true) }
 
-  rock = log.filter(r => r.diameter > 0 and (hole.casing is none or r.depth.units > shoe))
   top = rock.last_where(r => r.depth.units <= at)?.depth.units else shoe
   bottom = rock.first_where(r => r.depth.units > at)?.depth.units else hole.total_depth.units
   if bottom - top > hole.max_gap.units { return :missing(span(top, bottom)) }
@@ -87,8 +86,12 @@ fn Model.outcome(self, plug: Span) -> Outcome {
   if not gaps.is_empty() { return :refused(:unmeasured(gaps)) }
 
   pipe = @job.pipe
-  tight = @cells[..bottom].find_where(cell => cell is :measured(d, _) and d <= pipe.outside)
-  if tight is some(at) { return :refused(:too_tight(Feet.units(at))) }
+  tight_readings = @rock.filter(r => r.diameter <= pipe.outside).map(r => r.depth.units)
+  for at in 0..bottom {
+    if tight_readings.has(at) or (@cells[at] is :measured(d, _) and d <= pipe.outside) {
+      return :refused(:too_tight(Feet.units(at)))
+    }
+  }
 
   (seat, shift) = (@job.placing.seat.units, @job.placing.max_shift.units)
   if not @seats_top(top) {
@@ -181,8 +184,9 @@ fn compare(seed: u64) -> List<Row> {
   })
 
   rows = plan(Well(hole, log), job, zones)
-  expect rows
-    == Model { cells: List.filled_by(depth, at => cell_at(at, hole, log)), job }.plan(zones)
+  rock = log.filter(r => r.diameter > 0 and (hole.casing is none or r.depth > casing.shoe))
+  cells = List.filled_by(depth, at => cell_at(at, hole, rock))
+  expect rows == Model { cells, rock, job }.plan(zones)
   rows
 }
 
