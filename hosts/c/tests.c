@@ -1,8 +1,9 @@
-// Tests what only a caller in C can see: bad arguments, threads, and a log of the largest size.
+// Tests what only a caller in C can see: bad arguments, threads, and the largest logs and their speed.
 #include <pthread.h>
 #include <stdio.h>
 #include <stdlib.h>
 #include <string.h>
+#include <time.h>
 #include "plugs.h"
 
 #define EXPECT(condition) \
@@ -134,6 +135,36 @@ static void test_the_largest_log(void) {
   plugs_drop_Well(&well);
 }
 
+enum { LONG_DEPTH = 100000 * FOOT, LONG_STEP = 20, LONG_READINGS = LONG_DEPTH / LONG_STEP + 1, MANY_ZONES = 1000 };
+
+// Plans a long log of even hole, and returns how many times longer that took than building its well.
+// A plan that reads the log once takes about as long, and one that reads it for each zone is far slower.
+static double planning_cost(plugs_Hole hole, plugs_Placing placing) {
+  static plugs_Reading readings[LONG_READINGS];
+  for (int i = 0; i < LONG_READINGS; i++) readings[i] = (plugs_Reading){.depth = i * LONG_STEP, .diameter = 8500};
+
+  plugs_Span zones[MANY_ZONES];
+  for (int i = 0; i < MANY_ZONES; i++) zones[i] = (plugs_Span){.top = (100 * i + 45) * FOOT, .bottom = (100 * i + 55) * FOOT};
+
+  plugs_Job job = usual_job;
+  job.placing = placing;
+
+  clock_t started = clock();
+  plugs_Well well = build(hole, readings, LONG_READINGS);
+  clock_t built = clock();
+  plugs_RowList rows = plan(&well, job, zones, MANY_ZONES);
+  clock_t planned = clock();
+
+  plugs_drop_RowList(&rows);
+  plugs_drop_Well(&well);
+  return (double)(planned - built) / (built - started);
+}
+
+static void test_a_log_of_gaps_is_planned_quickly(void) {
+  plugs_Hole hole = {.total_depth = LONG_DEPTH, .washout_diameter = 12000, .max_gap = LONG_STEP - 1};
+  EXPECT(planning_cost(hole, usual_job.placing) < 10);
+}
+
 int main(void) {
   plugs_Well well = build(usual_hole, usual_log, 4);
   test_failures_name_what_is_wrong(&well);
@@ -142,4 +173,5 @@ int main(void) {
   test_threads_can_share_a_well(&well);
   plugs_drop_Well(&well);
   test_the_largest_log();
+  test_a_log_of_gaps_is_planned_quickly();
 }
