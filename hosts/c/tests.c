@@ -160,9 +160,29 @@ static double planning_cost(plugs_Hole hole, plugs_Placing placing) {
   return (double)(planned - built) / (built - started);
 }
 
-static void test_a_log_of_gaps_is_planned_quickly(void) {
-  plugs_Hole hole = {.total_depth = LONG_DEPTH, .washout_diameter = 12000, .max_gap = LONG_STEP - 1};
-  EXPECT(planning_cost(hole, usual_job.placing) < 10);
+static void test_no_job_reads_the_log_for_each_zone(void) {
+  const struct { const char *name; plugs_Hole hole; } logs[] = {
+    {"sound", {.total_depth = LONG_DEPTH, .washout_diameter = 12000, .max_gap = LONG_STEP}},
+    {"washed out", {.total_depth = LONG_DEPTH, .washout_diameter = 8000, .max_gap = LONG_STEP}},
+    {"all gaps", {.total_depth = LONG_DEPTH, .washout_diameter = 12000, .max_gap = LONG_STEP - 1}},
+  };
+  const struct { const char *name; plugs_Placing placing; } jobs[] = {
+    {"separate plugs", {.margin = 10 * FOOT, .seat = 10 * FOOT, .max_shift = 0}},
+    {"merged plugs", usual_job.placing},
+    {"a long seat", {.margin = 0, .seat = 10000 * FOOT, .max_shift = 0}},
+    {"a long shift", {.margin = 0, .seat = 100 * FOOT, .max_shift = 5000 * FOOT}},
+  };
+
+  bool are_all_quick = true;
+  for (size_t i = 0; i < sizeof logs / sizeof *logs; i++) {
+    for (size_t j = 0; j < sizeof jobs / sizeof *jobs; j++) {
+      double cost = planning_cost(logs[i].hole, jobs[j].placing);
+      if (cost < 10) continue;
+      fprintf(stderr, "%s, with %s: planning took %.0f times as long as building\n", logs[i].name, jobs[j].name, cost);
+      are_all_quick = false;
+    }
+  }
+  EXPECT(are_all_quick);
 }
 
 int main(void) {
@@ -173,5 +193,5 @@ int main(void) {
   test_threads_can_share_a_well(&well);
   plugs_drop_Well(&well);
   test_the_largest_log();
-  test_a_log_of_gaps_is_planned_quickly();
+  test_no_job_reads_the_log_for_each_zone();
 }
