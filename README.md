@@ -99,6 +99,9 @@ The ranges of the settings and the zones, on each call from C.
 - The messages.
 - The C interface, by [hosts/c/tests.c](hosts/c/tests.c). That includes the largest log, of ten million
   readings, which takes about a second and 470 MB with 10,000 zones.
+- That planning doesn't read a long log again for each zone, whether it's sound, washed out or full of
+  gaps. An end's search still takes about one step for each `seat` feet that it has to move, so it's slow
+  with a tiny `seat` and a huge `max_shift`.
 
 Two slow, plain models also check whole tables, on random wells. [tests/model.tests](tests/model.tests)
 looks at every 0.01 ft of a tiny one. [tests/full_size.tests](tests/full_size.tests) draws wells of up to

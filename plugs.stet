@@ -104,38 +104,41 @@ fn merge(well: Well, job: Job, places: [Span]) -> List<Row> {
 
   clear_depth = well.clear_depth(job.pipe.outside)
   var rows = List<Row>()
+
+  // This is the plug that's still growing, and has no row yet.
+  var plug = places.first() else return rows
   for at, place in places {
-    // A merge only makes the last plug longer, so what was covered stays covered.
+    // A merge only makes the plug longer, so what was covered stays covered.
     invariant every done in places[..at] {
-      any row in rows { contains(row.plug, done) }
+      contains(plug, done) or any row in rows { contains(row.plug, done) }
     }
 
     // A merge keeps the lower bottom, so the merged plug stays clear of the rows below it.
     invariant are_apart(rows)
-    invariant every row in rows {
-      job.is_right(well, row) and row.plug.bottom <= well.total_depth
-    }
-
-    invariant every row in rows {
-      every i in at..places.size { places[i].bottom <= row.plug.bottom }
-    }
+    invariant every row in rows { job.is_right(well, row) and is_above(plug, row) }
+    invariant plug.bottom <= well.total_depth
+    invariant every i in at..places.size { places[i].bottom <= plug.bottom }
 
     // A plug only grows to a place's top, and only when that place meets it or its cement.
+    invariant is_made_of(plug, places) and cannot_stop_sooner(well, job, plug, places)
     invariant every row in rows { is_made_of(row.plug, places) }
     invariant every row in rows { cannot_stop_sooner(well, job, row.plug, places) }
-    invariant if rows.last() is some(last) {
-      every done in places[..at] { last.plug.top <= done.top }
+    invariant every done in places[..at] { plug.top <= done.top }
+
+    // A refusal lists its gaps, so a row is only worked out once no more places touch its plug.
+    if place.bottom < plug.top {
+      row = job.row_for(well, clear_depth, plug)
+      if place.bottom < row.highest() {
+        rows.push(row)
+        plug = place
+        continue
+      }
     }
 
-    var plug = place
-    if rows.last() is some(below) and place.bottom >= below.highest() {
-      plug = Span { top: min(place.top, below.plug.top), bottom: below.plug.bottom }
-      _ = rows.pop()
-    }
-
-    rows.push(job.row_for(well, clear_depth, plug))
+    plug = Span { top: min(place.top, plug.top), bottom: plug.bottom }
   }
 
+  rows.push(job.row_for(well, clear_depth, plug))
   rows
 }
 

@@ -42,16 +42,17 @@ pub fn Placing.missing_seat(self, well: Well, plug: Span) -> Span? {
   none
 }
 
+// If a seat has several flaws, these two return the one that moves the end furthest.
 fn Placing.flaw_at_top(self, well: Well, top: Depth) -> Span? {
   require top < well.total_depth
 
-  well.flaw_in(well.part(top, top + @seat))
+  well.flaws_in(well.part(top, top + @seat)).first()
 }
 
 fn Placing.flaw_at_bottom(self, well: Well, bottom: Length) -> Span? {
   require bottom <= well.total_depth
 
-  well.flaw_in(well.part(bottom - @seat, bottom))
+  well.flaws_in(well.part(bottom - @seat, bottom)).last()
 }
 
 fn Placing.top_from(self, well: Well, start: Depth) -> Depth {

@@ -13,6 +13,8 @@ pub type Well {
   volumes_above: List<HoleVolume>,
   // The unmeasured sections, from the surface down.
   pub readonly gaps: List<Span>,
+  // The sections that are washed out or unmeasured, in the same order.
+  flaws: List<Span>,
   narrowings: List<Narrowing>,
 }
   claim run_down_to(@sections, @total_depth)
@@ -24,6 +26,7 @@ pub type Well {
     @volumes_above[i] <= widest_area * @sections[i].span.top.units
   }
   claim @gaps == @sections.filter(s => s.wall is :unmeasured).map(s => s.span)
+  claim @flaws == @sections.filter(s => s.wall is not :sound(_)).map(s => s.span)
 
 // Builds a well from its caliper log, whose readings go from shallow to deep.
 export fn Well.new(hole: Hole, readings: [Reading]) -> Well fails BadLog {
@@ -67,8 +70,9 @@ export fn Well.new(hole: Hole, readings: [Reading]) -> Well fails BadLog {
   }
 
   gaps = sections.filter(s => s.wall is :unmeasured).map(s => s.span)
+  flaws = sections.filter(s => s.wall is not :sound(_)).map(s => s.span)
   narrowings = caliper.narrowings_of(hole, readings)
-  well = Well { total_depth: hole.total_depth, sections, volumes_above, gaps, narrowings }
+  well = Well { total_depth: hole.total_depth, sections, volumes_above, gaps, flaws, narrowings }
   prove every reading in readings {
     if hole.is_of_rock(reading) and reading.diameter > hole.washout_diameter {
       well.has_no_seat_across(reading.depth)
@@ -98,12 +102,12 @@ export fn Well.barrels_in(self, span: Span) -> Barrels fails NoVolume {
 }
 
 // Returns the unmeasured stretches that the span crosses.
-pub fn Well.gaps_in(self, span: Span) -> List<Span> {
+pub fn Well.gaps_in(self, span: Span) -> [Span] {
   claim result.is_empty() == @is_measured(span)
   claim @are_gaps_in(result, span)
 
   proof gaps_are_listed(self)
-  crossed = @gaps.filter(gap => gap.overlaps(span))
+  crossed = overlapping(@gaps, span)
 
   // Without this step, the proof takes a long search.
   prove every section in @sections {
@@ -134,23 +138,30 @@ pub fn Well.part(self, top: Feet, bottom: Feet) -> Span {
   Span { top: max(top, 0), bottom: min(bottom, @total_depth) }
 }
 
-// Returns a section in the span that's washed out or unmeasured, if there is one.
-pub fn Well.flaw_in(self, span: Span) -> Span? {
-  require span.bottom <= @total_depth
-  claim (result is none) == @is_sound(span.top, span.bottom)
-  claim if result is some(flaw) {
+// Returns the sections in the span that are washed out or unmeasured, from the surface down.
+pub fn Well.flaws_in(self, span: Span) -> [Span] {
+  claim result.is_empty() == @is_sound(span.top, span.bottom)
+  claim every flaw in result {
     flaw.overlaps(span)
       and any section in @sections { section.span == flaw and section.wall is not :sound(_) }
   }
 
-  proof in_order(@sections, @total_depth)
-  for at in @section_at(span.top)..@sections.size {
-    section = @sections[at]
-    if section.span.top >= span.bottom { break }
-    if section.wall is not :sound(_) and section.span.overlaps(span) { return section.span }
+  proof flaws_are_listed(self)
+  overlapping(@flaws, span)
+}
+
+// This runs for each zone, and a log can have millions of gaps or flaws, so it mustn't read them
+// all.
+fn overlapping(spans: [Span], span: Span) -> [Span] {
+  proved require go_downward(spans)
+  claim every other: Span {
+    result.has(other) == (spans.has(other) and other.overlaps(span))
   }
 
-  none
+  claim go_downward(result)
+
+  rest = spans[spans.partition_point(other => other.bottom <= span.top)..]
+  rest[..rest.partition_point(other => other.top < span.bottom)]
 }
 
 // Returns how deep a pipe can be run before it meets a section or a reading that's too tight.
@@ -334,6 +345,19 @@ proof fn gaps_are_listed(well: Well) {
   claim every gap in well.gaps { well.is_gap(gap) }
   claim every section in well.sections {
     if section.wall is :unmeasured { well.gaps.has(section.span) }
+  }
+
+  in_order(well.sections, well.total_depth)
+}
+
+proof fn flaws_are_listed(well: Well) {
+  claim go_downward(well.flaws)
+  claim every flaw in well.flaws {
+    any section in well.sections { section.span == flaw and section.wall is not :sound(_) }
+  }
+
+  claim every section in well.sections {
+    if section.wall is not :sound(_) { well.flaws.has(section.span) }
   }
 
   in_order(well.sections, well.total_depth)
