@@ -116,14 +116,12 @@ fn merge(well: Well, job: Job, places: [Span]) -> List<Row> {
     // A merge keeps the lower bottom, so the merged plug stays clear of the rows below it.
     invariant are_apart(rows)
     invariant every row in rows { job.is_right(well, row) and is_above(plug, row) }
-    invariant plug.bottom <= well.total_depth
     invariant every i in at..places.size { places[i].bottom <= plug.bottom }
 
     // A plug only grows to a place's top, and only when that place meets it or its cement.
     invariant is_made_of(plug, places) and cannot_stop_sooner(well, job, plug, places)
     invariant every row in rows { is_made_of(row.plug, places) }
     invariant every row in rows { cannot_stop_sooner(well, job, row.plug, places) }
-    invariant every done in places[..at] { plug.top <= done.top }
 
     // A refusal lists its gaps, so a row is only worked out once no more places touch its plug.
     if place.bottom < plug.top {

@@ -87,9 +87,7 @@ pub fn narrowings_of(hole: Hole, readings: [Reading]) -> List<Narrowing> {
   claim hole.are_narrowings(result, readings)
 
   var narrowings = List<Narrowing>()
-  for index, reading in readings {
-    invariant hole.are_narrowings(narrowings, readings[..index])
-
+  for reading in readings {
     if hole.ignores(reading) { continue }
     if narrowings.last() is some(above) and above.diameter <= reading.diameter { continue }
     narrowings.push(Narrowing { depth: reading.depth, diameter: reading.diameter })

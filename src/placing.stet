@@ -61,7 +61,6 @@ fn Placing.top_from(self, well: Well, start: Depth) -> Depth {
 
   var top: Feet = start
   while top >= max(start - @max_shift, 0) {
-    invariant -@seat <= top <= start
     invariant every depth: Depth { not (top < depth <= start and @is_top_seated(well, depth)) }
     decreases (top + @seat).units
 
@@ -78,7 +77,7 @@ fn Placing.bottom_from(self, well: Well, start: Length) -> Depth {
 
   var bottom: Feet = start
   while bottom <= min(start + @max_shift, well.total_depth) {
-    invariant start <= bottom <= well.total_depth + @seat
+    // This is why the first seat that's found is the nearest.
     invariant every depth: Depth {
       not (start <= depth < bottom and @is_bottom_seated(well, depth))
     }

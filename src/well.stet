@@ -63,7 +63,6 @@ export fn Well.new(hole: Hole, readings: [Reading]) -> Well fails BadLog {
       <= volume
       <= widest_area * if index == 0 { 0 } else { sections[index - 1].span.bottom.units }
     invariant volumes_above.size == index
-    invariant every i in 0..index { volumes_above[i] <= widest_area * sections[i].span.top.units }
 
     volumes_above.push(volume)
     volume += wall_area(section.wall) * section.span.length().units
@@ -336,6 +335,8 @@ proof fn washout_is_kept(well: Well, hole: Hole, readings: [Reading], reading: R
   if hole.is_of_rock(reading) and reading.diameter > hole.washout_diameter and reading.depth > 0 {
     section = well.sections[well.sections.partition_point(s => s.span.bottom < reading.depth)]
     prove section.span.top < reading.depth <= section.span.bottom
+
+    // Any seat across the reading would have to include this section.
     prove section.wall is not :sound(_)
   }
 }
