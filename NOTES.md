@@ -3,6 +3,17 @@
 ## Open questions
 SPEC.md is a brief, and leaves these open. Each has the answer that the library gives today.
 
+- **Should readings inside the casing count?** They don't, since the casing is taken to be as it was
+  described. So where the log shows it collapsed to 2 in, a plug below is still planned for 2.875 in pipe.
+  Where the log shows 20 in, as at parted casing, an end can be seated there and the sacks are too few.
+  Such readings could count as rock does, but then noise in the casing would refuse good plugs.
+- **How much clearance does the pipe need?** Any. Pipe of 2.875 in passes a hole of 2.876 in, with no
+  allowance for its couplings or for flow around it. That would take another setting.
+- **Can a seat be in a bridged gap?** Yes. If `max_gap` is longer than `seat`, an end can be seated where
+  there's no reading at all, on the word of the readings at each side.
+- **Should two refused plugs be joined, if that would seat them?** They aren't. Zones on each side of a
+  washout that's too long for `max_shift` are both refused, though one plug across it would do. Passing
+  them as one zone gives that plug.
 - **What does avoiding a washout mean, when the zone has to be covered anyway?** A plug never moves off
   its zone. Each end moves outward until it stands in a length of sound hole, and if there's none
   within reach, the plug is refused. A washout between the ends is filled.
@@ -29,7 +40,8 @@ SPEC.md is a brief, and leaves these open. Each has the answer that the library 
 
 ## Other rules
 - The stretches from the surface or the shoe to the first reading, and from the last reading to the total
-  depth, are gaps like any other. A short one takes the diameter of its one reading.
+  depth, are gaps like any other. A short one takes the diameter of its one reading. Open hole with no
+  reading at all is unmeasured, however short it is.
 - The point halfway between two readings is rounded toward the surface, to 0.01 ft.
 - There's one string of casing at most, which starts at the surface. Readings at or above its shoe are
   checked, and then ignored.
@@ -48,5 +60,5 @@ SPEC.md is a brief, and leaves these open. Each has the answer that the library 
   unmeasured on both sides of it. Otherwise, unmeasured hole above a plug is taken to let the pipe through.
 - Cement tops count all of the slurry, including the excess and the rest of the last sack.
 - Slurry that would overflow at the surface with the pipe in is given as `top_up`. It's part of the
-  sacks, and isn't in addition to them.
+  sacks, and isn't in addition to them. It includes the excess, so some may be left once the hole is full.
 - The water is for pushing only. It doesn't include mixing water, or the lines at the surface.

@@ -58,6 +58,8 @@ they stop at the values that the library returns.
 **The hole**
 - It's built as step 1 says, and each unmeasured stretch runs the whole way between two readings, or to
   an end of the open hole.
+- No warning in the log of the open hole is lost. No seat runs across a washed-out reading, and no plug is
+  planned below a reading that's too tight for the pipe. Readings inside the casing aren't used.
 - A log or a list of zones is only refused if something is wrong with it, and the error names the first
   reading or zone that's wrong.
 - `barrels_in` gives the volume of any measured span in the hole, to the nearest 0.01 barrel.
