@@ -64,7 +64,7 @@ export fn plan(well: Well, job: Job, zones: [Span]) -> List<Row> fails BadZone {
   // **No end in a washout,** wherever it is and whatever the job's settings are.
   claim if succeeds {
     every row in result {
-      if row.outcome is :planned(_) { not ends_in_washout(well, row.plug) }
+      if row.outcome is :planned(_) { not ends_in_unsound_wall(well, row.plug) }
     }
   }
 
@@ -195,10 +195,10 @@ spec fn cement_reaches(well: Well, job: Job, plug: Span, depth: Depth) -> Bool {
   }
 }
 
-spec fn ends_in_washout(well: Well, plug: Span) -> Bool {
+spec fn ends_in_unsound_wall(well: Well, plug: Span) -> Bool {
   any section in well.sections {
     rock = section.span
-    section.wall is :washed_out(_)
+    section.wall is :unsound(_)
       and (rock.top <= plug.top < rock.bottom or rock.top < plug.bottom <= rock.bottom)
   }
 }

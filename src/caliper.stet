@@ -36,7 +36,7 @@ BadLog is Shown {
 // Returns the problem in words, counting readings from 1. Free it when you're done.
 export fn BadLog.message(self) -> Text { "{self}" }
 
-pub type Wall = sound(Diameter) | washed_out(Diameter) | unmeasured
+pub type Wall = sound(Diameter) | unsound(Diameter) | unmeasured
 pub data Section { span: Span, wall: Wall }
 
 pub fn sections_of(hole: Hole, readings: [Reading]) -> List<Section> fails BadLog {
@@ -123,7 +123,7 @@ fn Hole.ignores(self, reading: Reading) -> Bool {
 }
 
 fn Hole.wall(self, diameter: Diameter) -> Wall {
-  if diameter > @washout_diameter { :washed_out(diameter) } else { :sound(diameter) }
+  if diameter > @washout_diameter { :unsound(diameter) } else { :sound(diameter) }
 }
 
 // Adds the hole between two readings. Each stands for the half that's nearer to it, which gives the
@@ -222,8 +222,8 @@ pub spec fn Hole.is_true(self, section: Section, readings: [Reading]) -> Bool {
       @is_whole_gap(span, readings)
         and (@is_long_gap(span, readings) or every r in readings { not @is_of_rock(r) })
     }
-    :sound(diameter) | :washed_out(diameter) => {
-      (section.wall is :washed_out(_)) == (diameter > @washout_diameter)
+    :sound(diameter) | :unsound(diameter) => {
+      (section.wall is :unsound(_)) == (diameter > @washout_diameter)
         and any r in readings { r.diameter == diameter and @is_nearest(r, span, readings) }
         and every gap: Span { not (@is_long_gap(gap, readings) and gap.overlaps(span)) }
     }

@@ -24,7 +24,7 @@ test "a gap is bridged up to the limit, and is unmeasured beyond it" {
   expect sections(open_hole, [(30, 12), (50, 12.001), (70.01, 9)]) == [
     section(0, 30, :unmeasured),
     section(30, 40, :sound(12)),
-    section(40, 50, :washed_out(12.001)),
+    section(40, 50, :unsound(12.001)),
     section(50, 70.01, :unmeasured),
     section(70.01, 100, :unmeasured),
   ]

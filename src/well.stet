@@ -172,7 +172,7 @@ pub fn Well.clear_depth(self, pipe: Diameter) -> Depth {
   claim result == @total_depth or @is_first_tight_spot(pipe, result)
 
   proof in_order(@sections, @total_depth)
-  tight = @sections.first_where(section => section.wall is :sound(d) | :washed_out(d) and d <= pipe)
+  tight = @sections.first_where(section => section.wall is :sound(d) | :unsound(d) and d <= pipe)
   var depth = tight?.span.top else @total_depth
   for narrowing in @narrowings {
     if narrowing.diameter <= pipe { depth = min(depth, narrowing.depth) }
@@ -216,7 +216,7 @@ fn wall_area(wall: Wall) -> Int {
   claim 0 < result <= widest_area
 
   match wall {
-    :sound(diameter) | :washed_out(diameter) => area(diameter)
+    :sound(diameter) | :unsound(diameter) => area(diameter)
     :unmeasured => widest_area
   }
 }
@@ -252,14 +252,14 @@ pub spec fn Well.is_sound(self, top: Feet, bottom: Feet) -> Bool {
 
 pub spec fn Well.is_clear(self, pipe: Diameter, depth: Depth) -> Bool {
   (every section in @sections {
-    if section.span.top < depth and section.wall is :sound(d) | :washed_out(d) { d > pipe }
+    if section.span.top < depth and section.wall is :sound(d) | :unsound(d) { d > pipe }
   }) and every narrowing in @narrowings { narrowing.depth >= depth or narrowing.diameter > pipe }
 }
 
 // Whether the pipe passes all the measured hole above this depth, but not the hole just below it.
 pub spec fn Well.is_first_tight_spot(self, pipe: Diameter, depth: Depth) -> Bool {
   starts_tight_section = any section in @sections {
-    section.span.top == depth and section.wall is :sound(d) | :washed_out(d) and d <= pipe
+    section.span.top == depth and section.wall is :sound(d) | :unsound(d) and d <= pipe
   }
 
   has_tight_reading = any n in @narrowings { n.depth == depth and n.diameter <= pipe }
@@ -297,7 +297,7 @@ spec fn whole_volume(section: Section) -> Int {
 
 spec fn squared_diameter(wall: Wall) -> Int {
   match wall {
-    :sound(diameter) | :washed_out(diameter) => diameter.units * diameter.units
+    :sound(diameter) | :unsound(diameter) => diameter.units * diameter.units
     :unmeasured => widest_area
   }
 }
