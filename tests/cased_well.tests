@@ -1,0 +1,133 @@
+// The owner's worked cases, and others at the edges of the same rules.
+
+import ../plugs { plan }
+import ../src/caliper { Casing, Hole, Reading }
+import ../src/cement { Cement }
+import ../src/pumping { Pumping }
+import ../src/row { Job, Refusal, Row }
+import ../src/sample { span, usual_job }
+import ../src/units { Depth, Diameter, Feet, Inches, Span }
+import ../src/well { Well }
+
+const job = Job { ..usual_job, cement: Cement { sack_yield: 1.18, excess_percent: 0 } }
+
+// Returns 2000 ft of hole that's cased to 800 ft, with a reading at every whole foot. Each change
+// gives a range of them another diameter, including both of its ends, or takes them away if
+// that's 0.
+fn well_with(changes: [(Int, Int, Inches)], inside: Diameter = 8.097) -> Well {
+  var readings = List.filled_by(2001, foot => {
+    Reading { depth: Feet(foot), diameter: if foot < 800 { 8.097 } else { 7.875 } }
+  })
+
+  for (first, last, diameter) in changes {
+    for foot in first..=last { readings[foot].diameter = diameter }
+  }
+
+  casing = Casing { shoe: 800, inside }
+  Well(Hole { total_depth: 2000, casing, washout_diameter: 11, max_gap: 5 }, readings)
+}
+
+fn row_for(well: Well, top: Depth, bottom: Depth) -> Row {
+  [row] = plan(well, job, [span(top, bottom)]) else panic("one zone has one row")
+  row
+}
+
+fn refused(top: Depth, bottom: Depth, take reason: Refusal) -> Row {
+  Row { plug: span(top, bottom), outcome: :refused(reason) }
+}
+
+fn planned(top: Depth, bottom: Depth, pumping: Pumping) -> Row {
+  Row { plug: span(top, bottom), outcome: :planned(pumping) }
+}
+
+fn plug_and_sacks(row: Row) -> (Span, Int)? {
+  if row.outcome is :planned(pumping) { (row.plug, pumping.sacks) } else { none }
+}
+
+test "parted casing is filled as it was measured" {
+  well = well_with([(400, 440, 20)])
+  expect well.barrels_in(span(400, 440)) == 15.54
+  expect row_for(well, 400, 440) == planned(350, 490, Pumping {
+    sacks: 106,
+    slurry: 22.28,
+    top_pipe_in: 344.22,
+    top_pipe_out: 349.35,
+    water: 1.99,
+    top_up: 0,
+  })
+}
+
+test "collapsed casing refuses the plugs below it" {
+  well = well_with([(300, 310, 2)])
+  expect row_for(well, 1050, 1150) == refused(1000, 1200, :too_tight(299.5))
+  expect plug_and_sacks(row_for(well, 100, 140)) == (span(50, 190), 43)
+}
+
+test "a tight reading at the shoe refuses the plugs below it, and is named at its own depth" {
+  well = well_with([(800, 800, each(2, 2.875))])
+  expect row_for(well, 1050, 1150) == refused(1000, 1200, :too_tight(800))
+  expect row_for(well, 710, 750.01) == refused(660, 800.01, :too_tight(800))
+  expect plug_and_sacks(row_for(well, 710, 750)) == (span(660, 800), 43)
+}
+
+test "a reading at the shoe that lets the pipe pass changes nothing" {
+  (top, bottom): (Depth, Depth) = each((700, 760), (790, 810), (840, 900))
+  expect row_for(well_with([(800, 800, each(2.876, 20))]), top, bottom)
+    == row_for(well_with([]), top, bottom)
+}
+
+test "casing is damaged once it's more than 1 in wider or narrower than was given" {
+  worn = well_with([(355, 355, each(9.097, 7.097))])
+  expect plug_and_sacks(row_for(worn, 400, 440)) == (span(350, 490), 43)
+
+  damaged = well_with([(355, 355, each(9.098, 7.096))])
+  expect plug_and_sacks(row_for(damaged, 400, 440)) == (span(334.5, 490), 48)
+}
+
+test "wide, worn casing is sound, whatever the washout diameter is" {
+  well = well_with([(0, 799, 12.7)], inside: 12.615)
+  expect row_for(well, 400, 440) == planned(350, 490, Pumping {
+    sacks: 105,
+    slurry: 22.07,
+    top_pipe_in: 347.11,
+    top_pipe_out: 349.15,
+    water: 2,
+    top_up: 0,
+  })
+}
+
+test "a long gap between sound readings is casing of the size that was given" {
+  expect plug_and_sacks(row_for(well_with([(401, 499, 0)]), 440, 460)) == (span(390, 510), 37)
+  expect well_with([(400, 440, 9), (401, 439, 0)]).barrels_in(span(400, 440)) == 2.55
+}
+
+test "a long gap with a damaged reading at either end is unmeasured" {
+  gap = span(400, 500)
+  above = well_with([(401, 499, 0), (400, 400, 20)])
+  expect row_for(above, 440, 460) == refused(379.5, 520, :unmeasured([gap]))
+  expect above.barrels_in(span(440, 460)) fails :unmeasured([gap])
+
+  below = well_with([(401, 499, 0), (500, 500, 7)])
+  expect row_for(below, 440, 460) == refused(380, 520.5, :unmeasured([gap]))
+}
+
+test "unmeasured stretches that meet at the shoe are named as two" {
+  expect row_for(well_with([(790, 790, 20), (791, 809, 0)]), 790, 810)
+    == refused(740, 860, :unmeasured([span(790, 800), span(800, 810)]))
+}
+
+test "a log that starts at the shoe leaves the casing as it was given" {
+  expect row_for(well_with([(0, 799, 0), (800, 800, 12.25)]), 790, 810)
+    == planned(740, 860, Pumping {
+      sacks: 36,
+      slurry: 7.57,
+      top_pipe_in: 733.5,
+      top_pipe_out: 737.95,
+      water: 4.24,
+      top_up: 0,
+    })
+}
+
+test "damaged casing at the surface is no seat" {
+  expect row_for(well_with([(0, 0, 20)]), 0, 10) == refused(0, 60, :no_seat(span(0, 20)))
+}
