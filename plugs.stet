@@ -61,7 +61,7 @@ export fn plan(well: Well, job: Job, zones: [Span]) -> List<Row> fails BadZone {
     every row in result { job.is_right(well, row) }
   }
 
-  // **No end in a washout,** wherever it is and whatever the job's settings are.
+  // **No end in a washout or damaged casing,** wherever it is and whatever the job's settings are.
   claim if succeeds {
     every row in result {
       if row.outcome is :planned(_) { not ends_in_unsound_wall(well, row.plug) }
@@ -197,9 +197,9 @@ spec fn cement_reaches(well: Well, job: Job, plug: Span, depth: Depth) -> Bool {
 
 spec fn ends_in_unsound_wall(well: Well, plug: Span) -> Bool {
   any section in well.sections {
-    rock = section.span
+    span = section.span
     section.wall is :unsound(_)
-      and (rock.top <= plug.top < rock.bottom or rock.top < plug.bottom <= rock.bottom)
+      and (span.top <= plug.top < span.bottom or span.top < plug.bottom <= span.bottom)
   }
 }
 

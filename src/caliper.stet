@@ -36,6 +36,10 @@ BadLog is Shown {
 // Returns the problem in words, counting readings from 1. Free it when you're done.
 export fn BadLog.message(self) -> Text { "{self}" }
 
+// The two sides of the shoe. No reading on one speaks for the other.
+type Side = cased(Casing) | open
+
+// An unsound wall is badly washed-out rock or damaged casing.
 pub type Wall = sound(Diameter) | unsound(Diameter) | unmeasured
 pub data Section { span: Span, wall: Wall }
 
@@ -59,10 +63,10 @@ pub fn sections_of(hole: Hole, readings: [Reading]) -> List<Section> fails BadLo
     invariant every done in readings[..index] { done.diameter <= 0 or done.depth <= top }
     invariant if above is some(wall) {
       any done in readings[..index] {
-        hole.is_of_rock(done) and done.depth == top and wall == hole.wall(done.diameter)
+        hole.is_on(:open, done) and done.depth == top and wall == hole.wall(done.diameter)
       }
     } else {
-      top == hole.shoe() and every done in readings[..index] { not hole.is_of_rock(done) }
+      top == hole.shoe() and every done in readings[..index] { not hole.is_on(:open, done) }
     }
 
     if hole.ignores(reading) { continue }
@@ -84,7 +88,7 @@ pub data Narrowing { depth: Depth, diameter: Diameter }
 // of hole, as one between two long gaps does.
 pub fn narrowings_of(hole: Hole, readings: [Reading]) -> List<Narrowing> {
   proved require hole.is_good_log(readings)
-  claim hole.are_narrowings(result, readings)
+  claim are_narrowings(result, readings)
 
   var narrowings = List<Narrowing>()
   for reading in readings {
@@ -187,15 +191,13 @@ pub spec fn Hole.is_described_by(self, sections: [Section], readings: [Reading])
   run_down_to(sections, @total_depth) and every section in sections { @is_true(section, readings) }
 }
 
-// Whether each is a reading of the rock, and no such reading is narrower than all those down to it.
-pub spec fn Hole.are_narrowings(self, narrowings: [Narrowing], readings: [Reading]) -> Bool {
+// Whether each is a reading, and no reading is narrower than all those down to it.
+pub spec fn are_narrowings(narrowings: [Narrowing], readings: [Reading]) -> Bool {
   (every n in narrowings {
-    any r in readings {
-      @is_of_rock(r) and r.depth == n.depth and r.diameter == n.diameter
-    }
+    any r in readings { r.depth == n.depth and r.diameter == n.diameter }
   })
     and every r in readings {
-      if @is_of_rock(r) {
+      if r.diameter > 0 {
         any n in narrowings { n.depth <= r.depth and n.diameter <= r.diameter }
       }
     }
@@ -210,55 +212,86 @@ pub spec fn run_down_to(sections: [Section], depth: Feet) -> Bool {
     and every i in 1..sections.size { sections[i - 1].span.bottom == sections[i].span.top }
 }
 
-// Whether the section says what the log does about its depths.
+// Whether the section lies on one side of the shoe, and says what the log of that side does about
+// its depths.
 pub spec fn Hole.is_true(self, section: Section, readings: [Reading]) -> Bool {
+  @is_true_on(@side_below(section.span.top), section, readings)
+}
+
+spec fn Hole.is_true_on(self, side: Side, section: Section, readings: [Reading]) -> Bool {
   span = section.span
-  if @casing is some(casing) and span.top < casing.shoe {
-    return span.bottom == casing.shoe and section.wall == :sound(casing.inside)
+  if span.bottom > @bottom_of(side) { return false }
+
+  if @is_long_gap(side, span, readings) or every r in readings { not @is_on(side, r) } {
+    is_by_damage = any r in readings {
+      @shows_damage(r) and (r.depth == span.top or r.depth == span.bottom)
+    }
+
+    return @is_whole_gap(side, span, readings)
+      and if side is :cased(casing) and not is_by_damage {
+        section.wall == :sound(casing.inside)
+      } else {
+        section.wall is :unmeasured
+      }
   }
 
-  match section.wall {
-    :unmeasured => {
-      @is_whole_gap(span, readings)
-        and (@is_long_gap(span, readings) or every r in readings { not @is_of_rock(r) })
+  (any r in readings {
+    @is_nearest(side, r, span, readings) and @is_as_read(section.wall, r)
+  })
+    and every gap: Span {
+      not (@is_long_gap(side, gap, readings) and gap.overlaps(span))
     }
-    :sound(diameter) | :unsound(diameter) => {
-      (section.wall is :unsound(_)) == (diameter > @washout_diameter)
-        and any r in readings { r.diameter == diameter and @is_nearest(r, span, readings) }
-        and every gap: Span { not (@is_long_gap(gap, readings) and gap.overlaps(span)) }
-    }
+}
+
+spec fn Hole.is_as_read(self, wall: Wall, reading: Reading) -> Bool {
+  match wall {
+    :sound(diameter) => diameter == reading.diameter and not @shows_unsound_wall(reading)
+    :unsound(diameter) => diameter == reading.diameter and @shows_unsound_wall(reading)
+    :unmeasured => false
   }
 }
 
-// Whether the span is open hole, is too long to bridge, and has no reading between its ends.
-pub spec fn Hole.is_long_gap(self, span: Span, readings: [Reading]) -> Bool {
-  (@casing?.shoe else 0) <= span.top
-    and span.bottom <= @total_depth
+pub spec fn Hole.shows_unsound_wall(self, reading: Reading) -> Bool {
+  @shows_damage(reading) or (@is_on(:open, reading) and reading.diameter > @washout_diameter)
+}
+
+spec fn Hole.shows_damage(self, reading: Reading) -> Bool {
+  @casing is some(casing)
+    and @is_on(:cased(casing), reading)
+    and not casing.inside - 1 <= reading.diameter <= casing.inside + 1
+}
+
+// Whether the span is on this side, is too long to bridge, and has no reading between its ends.
+spec fn Hole.is_long_gap(self, side: Side, span: Span, readings: [Reading]) -> Bool {
+  @top_of(side) <= span.top
+    and span.bottom <= @bottom_of(side)
     and span.bottom - span.top > @max_gap
     and every r in readings {
       r.diameter <= 0 or r.depth <= span.top or r.depth >= span.bottom
     }
 }
 
-// Whether each end of the span is at a reading, or at an end of the open hole.
-spec fn Hole.is_whole_gap(self, span: Span, readings: [Reading]) -> Bool {
-  (span.top == (@casing?.shoe else 0) or @has_reading_at(span.top, readings))
-    and (span.bottom == @total_depth or @has_reading_at(span.bottom, readings))
+// Whether each end of the span is at a reading, or at an end of its side.
+spec fn Hole.is_whole_gap(self, side: Side, span: Span, readings: [Reading]) -> Bool {
+  (span.top == @top_of(side) or @has_reading_at(side, span.top, readings))
+    and (span.bottom == @bottom_of(side) or @has_reading_at(side, span.bottom, readings))
 }
 
-spec fn Hole.has_reading_at(self, depth: Depth, readings: [Reading]) -> Bool {
-  any r in readings { @is_of_rock(r) and r.depth == depth }
+spec fn Hole.has_reading_at(self, side: Side, depth: Depth, readings: [Reading]) -> Bool {
+  any r in readings { @is_on(side, r) and r.depth == depth }
 }
 
-pub spec fn Hole.is_of_rock(self, reading: Reading) -> Bool {
-  reading.diameter > 0 and (@casing is none or reading.depth > (@casing?.shoe else 0))
-}
-
-// Whether no other reading of the rock is nearer to any part of the span, to within 0.01 ft.
-spec fn Hole.is_nearest(self, reading: Reading, span: Span, readings: [Reading]) -> Bool {
-  @is_of_rock(reading) and every other in readings {
+// Whether no other reading on this side is nearer to any part of the span, to within 0.01 ft.
+spec fn Hole.is_nearest(
+  self,
+  side: Side,
+  reading: Reading,
+  span: Span,
+  readings: [Reading],
+) -> Bool {
+  @is_on(side, reading) and every other in readings {
     halfway = (other.depth.units + reading.depth.units) / 2
-    not @is_of_rock(other)
+    not @is_on(side, other)
       or other.depth == reading.depth
       or if other.depth < reading.depth {
         halfway <= span.top.units
@@ -266,4 +299,23 @@ spec fn Hole.is_nearest(self, reading: Reading, span: Span, readings: [Reading])
         halfway >= span.bottom.units
       }
   }
+}
+
+spec fn Hole.is_on(self, side: Side, reading: Reading) -> Bool {
+  reading.diameter > 0 and match side {
+    :cased(casing) => reading.depth < casing.shoe
+    :open => @casing is none or reading.depth > @top_of(:open)
+  }
+}
+
+spec fn Hole.side_below(self, depth: Depth) -> Side {
+  if @casing is some(casing) and depth < casing.shoe { :cased(casing) } else { :open }
+}
+
+spec fn Hole.top_of(self, side: Side) -> Depth {
+  if side is :open { @casing?.shoe else 0 } else { 0 }
+}
+
+spec fn Hole.bottom_of(self, side: Side) -> Depth {
+  if side is :cased(casing) { casing.shoe } else { @total_depth }
 }

@@ -1,6 +1,6 @@
 // A well's shape, with a running volume from the surface down.
 
-import ./caliper { BadLog, Hole, Narrowing, Reading, Section, Wall, run_down_to }
+import ./caliper { BadLog, Hole, Narrowing, Reading, Section, Wall, are_narrowings, run_down_to }
 import ./units {
   Barrels, Depth, Diameter, Feet, HoleVolume, Length, Span, area, barrels, is_nearest_to,
 }
@@ -36,21 +36,21 @@ export fn Well.new(hole: Hole, readings: [Reading]) -> Well fails BadLog {
   claim if succeeds {
     result.total_depth == hole.total_depth
       and hole.is_described_by(result.sections, readings)
-      and hole.are_narrowings(result.narrowings, readings)
+      and are_narrowings(result.narrowings, readings)
   }
 
   // **No reading is lost.** A plan only sees the well, so the well has to heed every warning in the
   // log.
   claim if succeeds {
     every reading in readings {
-      if hole.is_of_rock(reading) { result.stops_wider_pipes_at(reading) }
+      if reading.diameter > 0 { result.stops_wider_pipes_at(reading) }
     }
   }
 
   claim if succeeds {
     every reading in readings {
-      if hole.is_of_rock(reading) and reading.diameter > hole.washout_diameter {
-        result.has_no_seat_across(reading.depth)
+      if hole.shows_unsound_wall(reading) {
+        result.has_no_seat_across(reading.depth) and result.has_no_other_size_at(reading)
       }
     }
   }
@@ -73,11 +73,11 @@ export fn Well.new(hole: Hole, readings: [Reading]) -> Well fails BadLog {
   narrowings = caliper.narrowings_of(hole, readings)
   well = Well { total_depth: hole.total_depth, sections, volumes_above, gaps, flaws, narrowings }
   prove every reading in readings {
-    if hole.is_of_rock(reading) and reading.diameter > hole.washout_diameter {
-      well.has_no_seat_across(reading.depth)
+    if hole.shows_unsound_wall(reading) {
+      well.has_no_seat_across(reading.depth) and well.has_no_other_size_at(reading)
     }
   } by {
-    washout_is_kept(well, hole, readings, reading)
+    unsound_wall_is_kept(well, hole, readings, reading)
   }
 
   well
@@ -281,6 +281,17 @@ spec fn Well.has_no_seat_across(self, depth: Feet) -> Bool {
   }
 }
 
+// Whether the hole just above the reading has its diameter, unless it's unmeasured and so has no
+// volume to give.
+spec fn Well.has_no_other_size_at(self, reading: Reading) -> Bool {
+  every section in @sections {
+    if section.span.top < reading.depth <= section.span.bottom
+        and section.wall is :sound(d) | :unsound(d) {
+      d == reading.diameter
+    }
+  }
+}
+
 // The volume between two depths, added up section by section.
 pub spec fn Well.holds(self, top: Feet, bottom: Feet) -> Int {
   @sections.sum(s => part_above(s, bottom)) - @sections.sum(s => part_above(s, top))
@@ -324,15 +335,15 @@ pub proof fn holds_the_pipe(well: Well, pipe: Diameter, depth: Depth) {
   }
 }
 
-// The hole just above a washed-out reading is either unmeasured, or is nearest to that reading.
-proof fn washout_is_kept(well: Well, hole: Hole, readings: [Reading], reading: Reading) {
+// The hole just above an unsound reading is either unmeasured, or is nearest to that reading.
+proof fn unsound_wall_is_kept(well: Well, hole: Hole, readings: [Reading], reading: Reading) {
   require hole.is_good_log(readings), readings.has(reading)
   require hole.is_described_by(well.sections, readings)
-  claim if hole.is_of_rock(reading) and reading.diameter > hole.washout_diameter {
-    well.has_no_seat_across(reading.depth)
+  claim if hole.shows_unsound_wall(reading) {
+    well.has_no_seat_across(reading.depth) and well.has_no_other_size_at(reading)
   }
 
-  if hole.is_of_rock(reading) and reading.diameter > hole.washout_diameter and reading.depth > 0 {
+  if hole.shows_unsound_wall(reading) and reading.depth > 0 {
     section = well.sections[well.sections.partition_point(s => s.span.bottom < reading.depth)]
     prove section.span.top < reading.depth <= section.span.bottom
 

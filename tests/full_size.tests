@@ -18,7 +18,7 @@ type Case { hole: Hole, log: List<Reading>, job: Job, zones: List<Span> }
 
 // The model's depths are in hundredths of a foot. A stretch has no diameter if it's unmeasured.
 type Stretch { top: Int, bottom: Int, diameter: Inches? = none, is_sound: Bool = false }
-type Model { depth: Int, stretches: List<Stretch>, rock: List<Reading>, job: Job }
+type Model { depth: Int, stretches: List<Stretch>, readings: List<Reading>, job: Job }
 
 // Its volumes count 10^-17 cubic inches, which makes these whole. A thread is 0.001 in across and
 // 0.12 in long, so it holds 3 * pi * 10^-8 cubic inches, and pi is taken to nine places.
@@ -38,10 +38,12 @@ fn nearest_barrels(volume: i128) -> Barrels { barrels_down(volume + barrel / 200
 
 fn Case.model(self) -> Model {
   (shoe, depth) = (@hole.casing?.shoe.units else 0, @hole.total_depth.units)
-  rock = @log.filter(r => r.diameter > 0 and (@hole.casing is none or r.depth.units > shoe))
-  var stretches: List<Stretch> = [
-    Stretch { top: 0, bottom: shoe, diameter: @hole.casing?.inside, is_sound: true },
-  ]
+  readings = @log.filter(r => r.diameter > 0)
+  rock = readings.filter(r => @hole.casing is none or r.depth.units > shoe)
+  var stretches = List<Stretch>()
+  if @hole.casing is some(casing) {
+    stretches = @cased_stretches(casing, readings.filter(r => r.depth.units < shoe))
+  }
 
   for at in 0..=rock.size {
     top = rock.get(at - 1)?.depth.units else shoe
@@ -54,7 +56,36 @@ fn Case.model(self) -> Model {
     }
   }
 
-  Model { depth, stretches: stretches.filter(s => s.top < s.bottom), rock, job: @job }
+  Model { depth, stretches: stretches.filter(s => s.top < s.bottom), readings, job: @job }
+}
+
+fn Case.cased_stretches(self, casing: Casing, steel: [Reading]) -> List<Stretch> {
+  if steel.is_empty() { return [cased(casing, 0, casing.shoe.units, casing.inside)] }
+
+  var stretches = List<Stretch>()
+  for at in 0..=steel.size {
+    top = steel.get(at - 1)?.depth.units else 0
+    bottom = steel.get(at)?.depth.units else casing.shoe.units
+    (above, below) = (steel[max(at - 1, 0)].diameter, steel[min(at, steel.size - 1)].diameter)
+    if bottom - top <= @hole.max_gap.units {
+      stretches.push(cased(casing, top, (top + bottom) / 2, above))
+      stretches.push(cased(casing, (top + bottom) / 2, bottom, below))
+    } else if is_intact(casing, above) and is_intact(casing, below) {
+      stretches.push(cased(casing, top, bottom, casing.inside))
+    } else {
+      stretches.push(Stretch { top, bottom })
+    }
+  }
+
+  stretches
+}
+
+fn cased(casing: Casing, top: Int, bottom: Int, diameter: Inches) -> Stretch {
+  Stretch { top, bottom, diameter, is_sound: is_intact(casing, diameter) }
+}
+
+fn is_intact(casing: Casing, diameter: Inches) -> Bool {
+  -1000 <= diameter.units - casing.inside.units <= 1000
 }
 
 fn Case.measured(self, top: Int, bottom: Int, diameter: Inches) -> Stretch {
@@ -119,7 +150,7 @@ fn Model.outcome(self, plug: Span) -> Outcome {
   if not gaps.is_empty() { return :refused(:unmeasured(gaps)) }
 
   tight = @stretches.filter(s => s.diameter is some(d) and d <= pipe.outside).map(s => s.top)
-    + @rock.filter(r => r.diameter <= pipe.outside).map(r => r.depth.units)
+    + @readings.filter(r => r.diameter <= pipe.outside).map(r => r.depth.units)
   if tight.min() is some(at) and at < bottom { return :refused(:too_tight(Feet.units(at))) }
 
   (seat, shift) = (placing.seat.units, placing.max_shift.units)
@@ -180,10 +211,14 @@ fn Model.cubic_feet(self, plug: Span) -> F64 {
 fn Case.expect_no_warning(self, plug: Span) {
   seat = @job.placing.seat
   for Reading { depth, diameter } in @log {
-    if diameter <= 0 or (@hole.casing is some(casing) and depth <= casing.shoe) { continue }
+    if diameter <= 0 { continue }
     if depth < plug.bottom { expect diameter > @job.pipe.outside }
     if plug.top < depth < plug.top + seat or max(plug.bottom - seat, 0) < depth < plug.bottom {
-      expect diameter <= @hole.washout_diameter
+      if @hole.casing is some(casing) and depth <= casing.shoe {
+        expect depth == casing.shoe or is_intact(casing, diameter)
+      } else {
+        expect diameter <= @hole.washout_diameter
+      }
     }
   }
 }
@@ -227,20 +262,24 @@ fn feet(edit rng: Rng, low: Feet, high: Feet) -> Feet {
   Feet.units(rng.between(low.units, high.units))
 }
 
-// A reading every 6 in to 2 ft, in beds that are mostly near the bit's size.
-fn real_log(edit rng: Rng, total_depth: Feet, bit: Int) -> List<Reading> {
+// A reading every 6 in to 2 ft, in beds that are mostly near the size of the casing or the bit.
+fn real_log(edit rng: Rng, hole: Hole, bit: Int) -> List<Reading> {
   step = feet(edit rng, 0.5, 2)
   var log = List<Reading>(), depth = feet(edit rng, 0, 3)
-  while depth <= total_depth {
+  while depth <= hole.total_depth {
     (least, most) = match rng.below(600) {
       0 => (1500, 3500)
       1..=24 => (-999_250, -999_250)
       25..=120 => (bit, 3 * bit)
-      else => (bit - 125, bit + 1500)
+      else => if hole.casing is some(casing) and depth < casing.shoe {
+        (casing.inside.units - 200, casing.inside.units + 200)
+      } else {
+        (bit - 125, bit + 1500)
+      }
     }
 
     thickest: Feet = if rng.chance(0.3) { 6 } else { 250 }
-    bed_bottom = min(depth + feet(edit rng, 0, thickest), total_depth)
+    bed_bottom = min(depth + feet(edit rng, 0, thickest), hole.total_depth)
     while depth <= bed_bottom {
       log.push(Reading { depth, diameter: Inches.units(rng.between(least, most)) })
       depth += step
@@ -293,7 +332,7 @@ fn real_case(seed: u64) -> Case {
     Span { top, bottom: min(top + feet(edit rng, 10, 300), total_depth) }
   })
 
-  Case { hole, log: real_log(edit rng, total_depth, bit), job, zones }
+  Case { hole, log: real_log(edit rng, hole, bit), job, zones }
 }
 
 test "a real well's plan agrees with the model" (seed: u64) { _ = real_case(seed).compare() }
@@ -322,14 +361,20 @@ fn extreme(edit rng: Rng, low: Int, high: Int) -> Int {
   if rng.chance(0.5) { low + inward } else { high - inward }
 }
 
-fn extreme_log(edit rng: Rng, depth: Int, narrowest: Int) -> List<Reading> {
+fn extreme_log(edit rng: Rng, hole: Hole, narrowest: Int) -> List<Reading> {
+  depth = hole.total_depth.units
   var depths = List.filled_by(rng.below(12), _ => extreme(edit rng, 0, depth)).sorted()
   depths.dedup()
   depths.map(at => {
     diameter = match rng.below(20) {
       0 => -extreme(edit rng, 0, 999_250)
       1 => extreme(edit rng, 1, narrowest)
-      else => extreme(edit rng, narrowest, widest)
+      else => if hole.casing is some(casing) and at < casing.shoe.units and rng.chance(0.7) {
+        // Many of these are just on one side or the other of damage.
+        min(casing.inside.units + extreme(edit rng, -1001, 1001), widest)
+      } else {
+        extreme(edit rng, narrowest, widest)
+      }
     }
 
     Reading { depth: Feet.units(at), diameter: Inches.units(diameter) }
@@ -380,7 +425,7 @@ fn extreme_case(seed: u64) -> Case {
     span(top, min(top + extreme(edit rng, 1, longest), depth))
   })
 
-  Case { hole, log: extreme_log(edit rng, depth, narrowest), job, zones }
+  Case { hole, log: extreme_log(edit rng, hole, narrowest), job, zones }
 }
 
 test "a plan at the limits agrees with the model" (seed: u64) { _ = extreme_case(seed).compare() }

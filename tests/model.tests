@@ -15,22 +15,45 @@ import ../src/well { Well }
 
 // The model's depths are all in hundredths of a foot, and a cell is one of those.
 type Cell = measured(Inches, Bool) | missing(Span)
-type Model { cells: List<Cell>, rock: List<Reading>, job: Job }
+type Model { cells: List<Cell>, readings: List<Reading>, job: Job }
 
 fn span(top: Int, bottom: Int) -> Span { Span { top: Feet.units(top), bottom: Feet.units(bottom) } }
 
-fn cell_at(at: Int, hole: Hole, rock: [Reading]) -> Cell {
+fn cell_at(at: Int, hole: Hole, readings: [Reading]) -> Cell {
   shoe = hole.casing?.shoe.units else 0
-  if hole.casing is some(casing) and at < shoe { return :measured(casing.inside, true) }
+  if hole.casing is some(casing) and at < shoe {
+    return cased_cell_at(at, hole, casing, readings.filter(r => r.depth.units < shoe))
+  }
 
+  rock = readings.filter(r => hole.casing is none or r.depth.units > shoe)
   top = rock.last_where(r => r.depth.units <= at)?.depth.units else shoe
   bottom = rock.first_where(r => r.depth.units > at)?.depth.units else hole.total_depth.units
   if bottom - top > hole.max_gap.units { return :missing(span(top, bottom)) }
 
-  // The deeper reading wins a tie.
-  nearest = rock.min_by(r => ((2 * r.depth.units - (2 * at + 1)).abs(), -r.depth.units))
-    else return :missing(span(top, bottom))
-  :measured(nearest.diameter, nearest.diameter <= hole.washout_diameter)
+  diameter = nearest_diameter(at, rock) else return :missing(span(top, bottom))
+  :measured(diameter, diameter <= hole.washout_diameter)
+}
+
+fn cased_cell_at(at: Int, hole: Hole, casing: Casing, steel: [Reading]) -> Cell {
+  above = steel.last_where(r => r.depth.units <= at)
+  below = steel.first_where(r => r.depth.units > at)
+  gap = Span { top: above?.depth else 0, bottom: below?.depth else casing.shoe }
+  if gap.bottom - gap.top <= hole.max_gap and nearest_diameter(at, steel) is some(diameter) {
+    return :measured(diameter, not is_damaged(casing, diameter))
+  }
+
+  if above is some(r) and is_damaged(casing, r.diameter) { return :missing(gap) }
+  if below is some(r) and is_damaged(casing, r.diameter) { return :missing(gap) }
+  :measured(casing.inside, true)
+}
+
+fn is_damaged(casing: Casing, diameter: Inches) -> Bool {
+  diameter.units > casing.inside.units + 1000 or diameter.units < casing.inside.units - 1000
+}
+
+// The deeper reading wins a tie.
+fn nearest_diameter(at: Int, readings: [Reading]) -> Inches? {
+  readings.min_by(r => ((2 * r.depth.units - (2 * at + 1)).abs(), -r.depth.units))?.diameter
 }
 
 fn Model.is_sound(self, top: Int, bottom: Int) -> Bool {
@@ -86,7 +109,7 @@ fn Model.outcome(self, plug: Span) -> Outcome {
   if not gaps.is_empty() { return :refused(:unmeasured(gaps)) }
 
   pipe = @job.pipe
-  tight_readings = @rock.filter(r => r.diameter <= pipe.outside).map(r => r.depth.units)
+  tight_readings = @readings.filter(r => r.diameter <= pipe.outside).map(r => r.depth.units)
   for at in 0..bottom {
     if tight_readings.has(at) or (@cells[at] is :measured(d, _) and d <= pipe.outside) {
       return :refused(:too_tight(Feet.units(at)))
@@ -135,14 +158,18 @@ fn Model.plan(self, zones: [Span]) -> List<Row> {
   spans.map(plug => Row { plug, outcome: @outcome(plug) })
 }
 
-fn random_log(edit rng: random.Rng, depth: Int) -> List<Reading> {
+fn random_log(edit rng: random.Rng, hole: Hole) -> List<Reading> {
   var log = List<Reading>(), at = rng.below(3)
-  while at <= depth {
+  while at <= hole.total_depth.units {
     diameter = match rng.below(200) {
       0 => 40_000
       1..=10 => -999_250
       11..=30 => 100_000 + 20_000 * rng.below(6)
-      else => 60_000 + rng.below(40_000)
+      else => if hole.casing is some(casing) and at < casing.shoe.units {
+        casing.inside.units + 500 * rng.between(-2, 2)
+      } else {
+        60_000 + rng.below(40_000)
+      }
     }
 
     log.push(Reading { depth: Feet.units(at), diameter: Inches.units(diameter) })
@@ -177,16 +204,16 @@ fn compare(seed: u64) -> List<Row> {
     },
   }
 
-  log = random_log(edit rng, depth)
+  log = random_log(edit rng, hole)
   zones = List.filled_by(rng.below(7), _ => {
     top = rng.below(depth)
     span(top, min(top + 1 + rng.below(25), depth))
   })
 
   rows = plan(Well(hole, log), job, zones)
-  rock = log.filter(r => r.diameter > 0 and (hole.casing is none or r.depth > casing.shoe))
-  cells = List.filled_by(depth, at => cell_at(at, hole, rock))
-  expect rows == Model { cells, rock, job }.plan(zones)
+  readings = log.filter(r => r.diameter > 0)
+  cells = List.filled_by(depth, at => cell_at(at, hole, readings))
+  expect rows == Model { cells, readings, job }.plan(zones)
   rows
 }
 
