@@ -7,7 +7,8 @@ import ./units { Depth, Diameter, Feet, Inches, Length, Span }
 // as is.
 pub data Reading { depth: Feet, diameter: Inches }
 
-// Casing that runs from the surface down to its shoe.
+// Casing that runs from the surface down to its shoe. It's damaged where a reading is more than 1
+// in wider or narrower than `inside`.
 pub data Casing { shoe: Length, inside: Diameter }
 
 pub data Hole {
@@ -15,7 +16,8 @@ pub data Hole {
   casing: Casing?,
   // Rock that's wider than this is badly washed out.
   washout_diameter: Diameter,
-  // Readings that are further apart than this leave the hole between them unmeasured.
+  // Readings that are further apart than this leave the hole between them unmeasured, unless both
+  // are of sound casing.
   max_gap: Length,
 }
 
@@ -51,48 +53,59 @@ pub fn sections_of(hole: Hole, readings: [Reading]) -> List<Section> fails BadLo
   check_log(hole, readings)
 
   var sections = List<Section>()
-  if hole.casing is some(casing) {
-    add_section(edit sections, 0, casing.shoe, :sound(casing.inside))
-  }
-
-  // The sections so far end at `top`, where the caliper found `above`.
-  var top = hole.shoe(), above: Wall? = none
-  for index, reading in readings {
-    invariant run_down_to(sections, top) and hole.shoe() <= top <= hole.total_depth
-    invariant every section in sections { hole.is_true(section, readings) }
-    invariant every done in readings[..index] { done.diameter <= 0 or done.depth <= top }
-    invariant if above is some(wall) {
-      any done in readings[..index] {
-        hole.is_on(:open, done) and done.depth == top and wall == hole.wall(done.diameter)
-      }
-    } else {
-      top == hole.shoe() and every done in readings[..index] { not hole.is_on(:open, done) }
-    }
-
-    if hole.ignores(reading) { continue }
-
-    wall = hole.wall(reading.diameter)
-    hole.bridge(edit sections, top, reading.depth, above else wall, wall)
-    (top, above) = (reading.depth, wall)
-  }
-
-  last = above else :unmeasured
-  hole.bridge(edit sections, top, hole.total_depth, last, last)
+  if hole.casing is some(casing) { hole.add_side(edit sections, :cased(casing), readings) }
+  hole.add_side(edit sections, :open, readings)
   sections
 }
 
-// A reading of the rock that's narrower than all those above it.
+fn Hole.add_side(self, edit sections: List<Section>, side: Side, readings: [Reading]) {
+  proved require @is_good_log(readings)
+  proved require if side is :cased(casing) { @casing == casing }
+  proved require @is_described_to(@top_of(side), sections, readings)
+  claim @is_described_to(@bottom_of(side), sections, readings)
+
+  (start, end): (Depth, Depth) = if side is :open { (@shoe(), @total_depth) } else { (0, @shoe()) }
+
+  // The sections so far end at `top`, where the caliper found `above`.
+  var top = start, above: Wall? = none
+  for index, reading in readings {
+    invariant run_down_to(sections, top) and start <= top <= end
+    invariant every section in sections { @is_true(section, readings) }
+    invariant every done in readings[..index] { not @is_on(side, done) or done.depth <= top }
+    invariant if above is some(wall) {
+      any done in readings[..index] {
+        @is_on(side, done) and done.depth == top and @is_as_read(wall, done)
+      }
+    } else {
+      top == start and every done in readings[..index] { not @is_on(side, done) }
+    }
+
+    if not @counts(side, reading) { continue }
+
+    wall = @wall(side, reading.diameter)
+    @bridge(edit sections, side, top, reading.depth, above else wall, wall)
+    (top, above) = (reading.depth, wall)
+  }
+
+  if above is some(last) {
+    @bridge(edit sections, side, top, end, last, last)
+  } else {
+    add_section(edit sections, top, end, side.unlogged_wall())
+  }
+}
+
+// A reading that's narrower than all those above it.
 pub data Narrowing { depth: Depth, diameter: Diameter }
 
 // The sections can't say on their own where a pipe stops, since a reading may stand for no length
-// of hole, as one between two long gaps does.
+// of hole, as one at the shoe or between two long gaps does.
 pub fn narrowings_of(hole: Hole, readings: [Reading]) -> List<Narrowing> {
   proved require hole.is_good_log(readings)
   claim are_narrowings(result, readings)
 
   var narrowings = List<Narrowing>()
   for reading in readings {
-    if hole.ignores(reading) { continue }
+    if reading.diameter <= 0 { continue }
     if narrowings.last() is some(above) and above.diameter <= reading.diameter { continue }
     narrowings.push(Narrowing { depth: reading.depth, diameter: reading.diameter })
   }
@@ -121,13 +134,30 @@ fn check_log(hole: Hole, readings: [Reading]) fails BadLog {
 // Returns where the open hole begins.
 fn Hole.shoe(self) -> Depth { @casing?.shoe else 0 }
 
-// Down to the shoe, the caliper only measures the casing, whose size is known.
-fn Hole.ignores(self, reading: Reading) -> Bool {
-  reading.diameter <= 0 or (@casing is some(casing) and reading.depth <= casing.shoe)
+// A reading that's exactly at the shoe could be of steel or of rock, so it counts for neither side.
+fn Hole.counts(self, side: Side, reading: Reading) -> Bool {
+  reading.diameter > 0 and match side {
+    :cased(casing) => reading.depth < casing.shoe
+    :open => @casing is none or reading.depth > @shoe()
+  }
 }
 
-fn Hole.wall(self, diameter: Diameter) -> Wall {
-  if diameter > @washout_diameter { :unsound(diameter) } else { :sound(diameter) }
+// Casing is damaged where it reads further than this from its inside diameter.
+const casing_tolerance: Inches = 1
+
+fn Hole.wall(self, side: Side, diameter: Diameter) -> Wall {
+  is_sound = match side {
+    :cased(casing) => (diameter - casing.inside).abs() <= casing_tolerance
+    :open => diameter <= @washout_diameter
+  }
+
+  if is_sound { :sound(diameter) } else { :unsound(diameter) }
+}
+
+// Returns what the wall is taken to be, where the log neither measures it nor gives reason to doubt
+// it.
+fn Side.unlogged_wall(self) -> Wall {
+  if self is :cased(casing) { :sound(casing.inside) } else { :unmeasured }
 }
 
 // Adds the hole between two readings. Each stands for the half that's nearer to it, which gives the
@@ -135,6 +165,7 @@ fn Hole.wall(self, diameter: Diameter) -> Wall {
 fn Hole.bridge(
   self,
   edit sections: List<Section>,
+  side: Side,
   top: Depth,
   bottom: Depth,
   above: Wall,
@@ -142,8 +173,15 @@ fn Hole.bridge(
 ) {
   require top <= bottom
 
-  if bottom - top > @max_gap or above is :unmeasured {
-    add_section(edit sections, top, bottom, :unmeasured)
+  if bottom - top > @max_gap {
+    // Nobody knows how far damage runs into a long gap.
+    wall: Wall = if above is :sound(_) and below is :sound(_) {
+      side.unlogged_wall()
+    } else {
+      :unmeasured
+    }
+
+    add_section(edit sections, top, bottom, wall)
     return
   }
 
@@ -188,7 +226,11 @@ spec fn Hole.is_good_until(self, at: Size, readings: [Reading]) -> Bool {
 }
 
 pub spec fn Hole.is_described_by(self, sections: [Section], readings: [Reading]) -> Bool {
-  run_down_to(sections, @total_depth) and every section in sections { @is_true(section, readings) }
+  @is_described_to(@total_depth, sections, readings)
+}
+
+spec fn Hole.is_described_to(self, depth: Depth, sections: [Section], readings: [Reading]) -> Bool {
+  run_down_to(sections, depth) and every section in sections { @is_true(section, readings) }
 }
 
 // Whether each is a reading, and no reading is narrower than all those down to it.

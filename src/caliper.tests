@@ -39,10 +39,31 @@ test "a log with no readings leaves even a short hole unmeasured" {
   expect sections(Hole { ..open_hole, total_depth: 10 }, []) == [section(0, 10, :unmeasured)]
 }
 
-test "casing is sound however wide it is, and readings inside it are ignored" {
-  expect sections(cased_hole, [(10, 3), (80, 30), (100, 9)])
+test "casing with no readings is sound, however wide or short it is" {
+  expect sections(cased_hole, [(80, 30), (100, 9)])
     == [section(0, 80, :sound(12.415)), section(80, 90, :sound(9)), section(90, 100, :sound(9))]
-  expect sections(Hole { ..cased_hole, total_depth: 80 }, []) == [section(0, 80, :sound(12.415))]
+  expect sections(Hole { ..cased_hole, total_depth: 80, max_gap: each(20, 80) }, [])
+    == [section(0, 80, :sound(12.415))]
+}
+
+test "no reading speaks for the other side of the shoe, even if it's nearer" {
+  expect sections(cased_hole, [(60, 13), (82, 20)]) == [
+    section(0, 60, :sound(12.415)),
+    section(60, 70, :sound(13)),
+    section(70, 80, :sound(13)),
+    section(80, 81, :unsound(20)),
+    section(81, 82, :unsound(20)),
+    section(82, 91, :unsound(20)),
+    section(91, 100, :unsound(20)),
+  ]
+}
+
+test "damage leaves a long gap unmeasured, out to the surface or the shoe" {
+  expect sections(cased_hole, [(20.01, 3)]) == [
+    section(0, 20.01, :unmeasured),
+    section(20.01, 80, :unmeasured),
+    section(80, 100, :unmeasured),
+  ]
 }
 
 test "a bad log is refused, with the reading that's wrong" {
