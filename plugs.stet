@@ -61,7 +61,8 @@ export fn plan(well: Well, job: Job, zones: [Span]) -> List<Row> fails BadZone {
     every row in result { job.is_right(well, row) }
   }
 
-  // **No end in a washout or damaged casing,** wherever it is and whatever the job's settings are.
+  // **No end in a washout or damaged casing,** whatever the job's settings are, except for a bottom
+  // at total depth.
   claim if succeeds {
     every row in result {
       if row.outcome is :planned(_) { not ends_in_unsound_wall(well, row.plug) }
@@ -72,6 +73,15 @@ export fn plan(well: Well, job: Job, zones: [Span]) -> List<Row> fails BadZone {
   claim if succeeds {
     every row in result {
       if row.outcome is :refused(:no_seat(searched)) { not job.placing.has_seat_in(well, searched) }
+    }
+  }
+
+  // Nor is total depth, so a bottom that can reach it is never why a plug has no seat.
+  claim if succeeds {
+    every row in result {
+      if row.outcome is :refused(:no_seat(_)) and job.placing.is_top_seated(well, row.plug.top) {
+        row.plug.bottom + job.placing.max_shift < well.total_depth
+      }
     }
   }
 
@@ -195,11 +205,13 @@ spec fn cement_reaches(well: Well, job: Job, plug: Span, depth: Depth) -> Bool {
   }
 }
 
+// A bottom at total depth rests on the bottom of the hole, and not on its wall.
 spec fn ends_in_unsound_wall(well: Well, plug: Span) -> Bool {
   any section in well.sections {
     span = section.span
     section.wall is :unsound(_)
-      and (span.top <= plug.top < span.bottom or span.top < plug.bottom <= span.bottom)
+      and (span.top <= plug.top < span.bottom
+        or (span.top < plug.bottom <= span.bottom and plug.bottom != well.total_depth))
   }
 }
 

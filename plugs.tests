@@ -42,7 +42,7 @@ test "a hole that's washed out from the surface to the bottom gets no plug" {
   hole = Hole { total_depth: 200, casing: none, washout_diameter: 12, max_gap: 10 }
   well = Well(hole, List.filled_by(201, foot => Reading { depth: Feet(foot), diameter: 20 }))
   expect plan(well, usual_job, [span(90, 110)])
-    == [Row { plug: span(40, 160), outcome: :refused(:no_seat(span(0, 60))) }]
+    == [Row { plug: span(40, 200), outcome: :refused(:no_seat(span(0, 60))) }]
 }
 
 test "a refused plug keeps its row, and the others are still planned" {

@@ -7,7 +7,8 @@ pub data Placing {
   // How far a plug has to reach above and below its zone.
   margin: Depth,
   // The unbroken length of sound rock or casing that each end of a plug has to stand in. It lies
-  // outside the zone where the hole has room, so it also serves as the margin if it's longer.
+  // outside the zone where the hole has room, so it also serves as the margin if it's longer. A
+  // bottom at total depth needs none.
   seat: Length,
   // How much further than that an end may move to find its seat.
   max_shift: Depth,
@@ -52,6 +53,9 @@ fn Placing.flaw_at_top(self, well: Well, top: Depth) -> Span? {
 fn Placing.flaw_at_bottom(self, well: Well, bottom: Length) -> Span? {
   require bottom <= well.total_depth
 
+  // The bottom of the hole holds the cement up, whatever the wall is like there.
+  if bottom == well.total_depth { return none }
+
   well.flaws_in(well.part(bottom - @seat, bottom)).last()
 }
 
@@ -76,16 +80,16 @@ fn Placing.bottom_from(self, well: Well, start: Length) -> Depth {
   claim @is_best_bottom(well, start, result)
 
   var bottom: Feet = start
-  while bottom <= min(start + @max_shift, well.total_depth) {
+  while bottom <= start + @max_shift {
     // This is why the first seat that's found is the nearest.
     invariant every depth: Depth {
       not (start <= depth < bottom and @is_bottom_seated(well, depth))
     }
 
-    decreases (well.total_depth + @seat - bottom).units
+    decreases (well.total_depth - bottom).units
 
     flaw = @flaw_at_bottom(well, bottom) else return bottom
-    bottom = flaw.bottom + @seat
+    bottom = min(flaw.bottom + @seat, well.total_depth)
   }
 
   start
@@ -133,12 +137,12 @@ pub spec fn Placing.has_seat_in(self, well: Well, span: Span) -> Bool {
   }
 }
 
-spec fn Placing.is_top_seated(self, well: Well, top: Depth) -> Bool {
+pub spec fn Placing.is_top_seated(self, well: Well, top: Depth) -> Bool {
   well.is_sound(top, top + @seat)
 }
 
 spec fn Placing.is_bottom_seated(self, well: Well, bottom: Depth) -> Bool {
-  well.is_sound(bottom - @seat, bottom)
+  bottom == well.total_depth or well.is_sound(bottom - @seat, bottom)
 }
 
 // Whether `top` is the nearest seat within reach of `start`, or is `start` because there's none.
@@ -175,4 +179,7 @@ pub proof fn no_seat_is_overlooked(placing: Placing, well: Well, plug: Span, sea
   }
 
   claim not placing.has_seat_in(well, searched)
+  claim if placing.is_top_seated(well, plug.top) {
+    plug.bottom + placing.max_shift < well.total_depth
+  }
 }

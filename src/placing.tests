@@ -39,21 +39,26 @@ test "an end moves as far as the limit and no further" {
   expect usual.missing_seat(below, span(950, 1150)) == span(1130, 1250)
 }
 
-test "a plug stops at the surface and the bottom, where it still needs a seat" {
+test "a plug stops at the surface and the bottom, and only the surface needs a seat" {
   well = well_with([(0, 90, 20), (1900, 2000, 20)])
   expect usual.place(well, span(10, 100)) == span(0, 150)
-  expect usual.place(well, span(130, 1880)) == span(80, 1930)
+  expect usual.place(well, span(130, 1880)) == span(80, 2000)
   expect usual.missing_seat(well, span(0, 2000)) == span(0, 20)
-  expect usual.missing_seat(well, span(1000, 2000)) == span(1980, 2000)
+  expect usual.missing_seat(well, span(1000, 2000)) is none
 }
 
-test "an end moves to the surface or the bottom only if a whole seat is left there" {
+test "an end moves to the surface only if a whole seat is left there, unlike the bottom" {
   enough = well_with([(20, 90, 20), (1900, 1980, 20)])
   expect usual.place(enough, span(130, 1880)) == span(0, 2000)
   expect usual.missing_seat(enough, span(0, 2000)) is none
 
   too_little = well_with([(19, 90, 20), (1900, 1981, 20)])
-  expect usual.place(too_little, span(130, 1880)) == span(80, 1930)
+  expect usual.place(too_little, span(130, 1880)) == span(80, 2000)
+}
+
+test "a seat that's nearer than total depth comes first" {
+  expect usual.place(well_with([(1900, 1950, 20), (1970, 2000, 20)]), span(1800, 1860))
+    == span(1750, 1970)
 }
 
 test "a hole that's shorter than the seat has to be sound throughout" {

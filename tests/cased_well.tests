@@ -3,6 +3,7 @@
 import ../plugs { plan }
 import ../src/caliper { Casing, Hole, Reading }
 import ../src/cement { Cement }
+import ../src/placing { Placing }
 import ../src/pumping { Pumping }
 import ../src/row { Job, Refusal, Row }
 import ../src/sample { span, usual_job }
@@ -27,8 +28,9 @@ fn well_with(changes: [(Int, Int, Inches)], inside: Diameter = 8.097) -> Well {
   Well(Hole { total_depth: 2000, casing, washout_diameter: 11, max_gap: 5 }, readings)
 }
 
-fn row_for(well: Well, top: Depth, bottom: Depth) -> Row {
-  [row] = plan(well, job, [span(top, bottom)]) else panic("one zone has one row")
+fn row_for(well: Well, top: Depth, bottom: Depth, max_shift: Depth = 100) -> Row {
+  placing = Placing { ..job.placing, max_shift }
+  [row] = plan(well, Job { ..job, placing }, [span(top, bottom)]) else panic("one zone has one row")
   row
 }
 
@@ -130,4 +132,34 @@ test "a log that starts at the shoe leaves the casing as it was given" {
 
 test "damaged casing at the surface is no seat" {
   expect row_for(well_with([(0, 0, 20)]), 0, 10) == refused(0, 60, :no_seat(span(0, 20)))
+}
+
+test "a plug rests on a washed-out bottom, if that's within reach" {
+  well = well_with([(1900, 2000, 18)])
+  expect row_for(well, 1800, 1860, max_shift: 90) == planned(1750, 2000, Pumping {
+    sacks: 194,
+    slurry: 40.77,
+    top_pipe_in: 1738.02,
+    top_pipe_out: 1747.76,
+    water: 10.06,
+    top_up: 0,
+  })
+
+  expect row_for(well, 1800, 1860, max_shift: 89.99)
+    == refused(1750, 1910, :no_seat(span(1890, 1999.99)))
+}
+
+test "a plug that rests on the bottom still needs a seat for its top" {
+  expect row_for(well_with([(1700, 2000, 18)]), 1950, 2000)
+    == refused(1900, 2000, :no_seat(span(1800, 1920)))
+}
+
+test "a plug that crosses unmeasured hole on its way to the bottom is refused" {
+  expect row_for(well_with([(1900, 1970, 18), (1971, 2000, 0)]), 1800, 1860)
+    == refused(1750, 2000, :unmeasured([span(1970, 2000)]))
+}
+
+test "a plug is refused if the pipe can't follow it to the bottom" {
+  expect row_for(well_with([(1900, 1999, 18), (2000, 2000, 2)]), 1800, 1860)
+    == refused(1750, 2000, :too_tight(1999.5))
 }

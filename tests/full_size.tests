@@ -107,6 +107,7 @@ fn Model.volume(self, top: Int, bottom: Int) -> i128 {
 }
 
 // Lists the runs of sound hole that are long enough for a seat, and moves each end to the nearest.
+// A bottom can also move to total depth.
 fn Model.place(self, zone: Span) -> Span {
   Placing { margin, seat, max_shift } = @job.placing
   length = min(seat.units, @depth)
@@ -120,7 +121,7 @@ fn Model.place(self, zone: Span) -> Span {
   bottom = min(zone.bottom.units + max(margin, seat).units, @depth)
   up = runs.filter(run => run.top <= top).map(run => max(top + length - run.bottom, 0))
   down = runs.filter(run => run.bottom >= bottom).map(run => max(run.top + length - bottom, 0))
-  span(top - least_shift(up, max_shift), bottom + least_shift(down, max_shift))
+  span(top - least_shift(up, max_shift), bottom + least_shift(down + [@depth - bottom], max_shift))
 }
 
 fn least_shift(shifts: [Int], limit: Feet) -> Int {
@@ -158,7 +159,7 @@ fn Model.outcome(self, plug: Span) -> Outcome {
     return :refused(:no_seat(span(max(top - shift, 0), min(top + seat, @depth))))
   }
 
-  if @between(bottom - seat, bottom).any(s => not s.is_sound) {
+  if bottom < @depth and @between(bottom - seat, bottom).any(s => not s.is_sound) {
     return :refused(:no_seat(span(max(bottom - seat, 0), min(bottom + shift, @depth))))
   }
 
@@ -213,7 +214,9 @@ fn Case.expect_no_warning(self, plug: Span) {
   for Reading { depth, diameter } in @log {
     if diameter <= 0 { continue }
     if depth < plug.bottom { expect diameter > @job.pipe.outside }
-    if plug.top < depth < plug.top + seat or max(plug.bottom - seat, 0) < depth < plug.bottom {
+    is_in_bottom_seat =
+      plug.bottom < @hole.total_depth and max(plug.bottom - seat, 0) < depth < plug.bottom
+    if plug.top < depth < plug.top + seat or is_in_bottom_seat {
       if @hole.casing is some(casing) and depth <= casing.shoe {
         expect depth == casing.shoe or is_intact(casing, diameter)
       } else {

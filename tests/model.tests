@@ -65,7 +65,8 @@ fn Model.seats_top(self, top: Int) -> Bool {
 }
 
 fn Model.seats_bottom(self, bottom: Int) -> Bool {
-  bottom <= @cells.size and @is_sound(max(bottom - @job.placing.seat.units, 0), bottom)
+  if bottom == @cells.size { return true }
+  bottom < @cells.size and @is_sound(max(bottom - @job.placing.seat.units, 0), bottom)
 }
 
 fn Model.place(self, zone: Span) -> Span {
