@@ -348,6 +348,28 @@ test "the real wells have every kind of outcome" {
   expect rows.count(row => row.outcome is :planned(_) and row.plug.top > 15_000) >= 5
 }
 
+test "the real wells have damaged casing, and plugs that rest on an unsound bottom" {
+  var filled = 0, unmeasured = 0, collapsed = 0, resting = 0
+  for seed in 0..400 {
+    case = real_case(u64(seed))
+    (model, shoe) = (case.model(), case.hole.casing?.shoe else 0)
+    for Row { plug, outcome } in case.compare() {
+      crossed = model.between(plug.top.units, plug.bottom.units)
+      match outcome {
+        :planned(_) => {
+          if crossed.any(s => not s.is_sound and s.top < shoe.units) { filled += 1 }
+          if crossed.any(s => not s.is_sound and s.bottom == model.depth) { resting += 1 }
+        }
+        :refused(:unmeasured(gaps)) if gaps[0].top < shoe => unmeasured += 1
+        :refused(:too_tight(depth)) if depth < shoe => collapsed += 1
+        else => {}
+      }
+    }
+  }
+
+  expect [filled, unmeasured, collapsed, resting].all(count => count >= 5)
+}
+
 // The largest depth, diameter and yield that the library takes, in their smallest steps.
 const deepest = 100_000_00
 const widest = 200_000

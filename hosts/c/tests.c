@@ -20,6 +20,10 @@ static const plugs_Job usual_job = {
   .placing = {.margin = 50 * FOOT, .seat = 20 * FOOT, .max_shift = 100 * FOOT},
 };
 
+static plugs_CasingOrNone cased_to(plugs_Decimal2 shoe, plugs_Decimal3 inside) {
+  return (plugs_CasingOrNone){.is_some = true, .value = {.shoe = shoe, .inside = inside}};
+}
+
 static plugs_Well build(plugs_Hole hole, const plugs_Reading *readings, size_t count) {
   plugs_WellOrBadLog well = plugs_Well_new(&hole, (plugs_ReadingSlice){readings, count});
   EXPECT(well.kind == plugs_WellOrBadLog_ok);
@@ -104,12 +108,13 @@ static void test_threads_can_share_a_well(plugs_Well *well) {
 }
 
 // The deepest and widest hole, with a reading at every depth that there is.
-static void test_the_largest_log(void) {
+static void test_the_largest_log(plugs_CasingOrNone casing) {
   enum { DEPTH = 100000 * FOOT, ZONES = 10000 };
   plugs_Reading *readings = malloc((DEPTH + 1) * sizeof *readings);
   EXPECT(readings);
   for (int at = 0; at <= DEPTH; at++) readings[at] = (plugs_Reading){.depth = at, .diameter = 200000};
-  plugs_Well well = build((plugs_Hole){.total_depth = DEPTH, .washout_diameter = 200000, .max_gap = 1}, readings, DEPTH + 1);
+  plugs_Hole hole = {.total_depth = DEPTH, .casing = casing, .washout_diameter = 200000, .max_gap = 1};
+  plugs_Well well = build(hole, readings, DEPTH + 1);
   free(readings);
 
   plugs_Decimal2OrNoVolume volume = plugs_Well_barrels_in(&well, &(plugs_Span){.top = 0, .bottom = DEPTH});
@@ -165,6 +170,7 @@ static void test_no_job_reads_the_log_for_each_zone(void) {
     {"sound", {.total_depth = LONG_DEPTH, .washout_diameter = 12000, .max_gap = LONG_STEP}},
     {"washed out", {.total_depth = LONG_DEPTH, .washout_diameter = 8000, .max_gap = LONG_STEP}},
     {"all gaps", {.total_depth = LONG_DEPTH, .washout_diameter = 12000, .max_gap = LONG_STEP - 1}},
+    {"damaged casing", {.total_depth = LONG_DEPTH, .casing = cased_to(LONG_DEPTH, 7000), .washout_diameter = 12000, .max_gap = LONG_STEP}},
   };
   const struct { const char *name; plugs_Placing placing; } jobs[] = {
     {"separate plugs", {.margin = 10 * FOOT, .seat = 10 * FOOT, .max_shift = 0}},
@@ -192,6 +198,8 @@ int main(void) {
   test_numbers_out_of_range_are_rejected(&well);
   test_threads_can_share_a_well(&well);
   plugs_drop_Well(&well);
-  test_the_largest_log();
+  test_the_largest_log((plugs_CasingOrNone){.is_some = false});
+  test_the_largest_log(cased_to(50000 * FOOT, 200000));
+  test_the_largest_log(cased_to(100000 * FOOT, 200000));
   test_no_job_reads_the_log_for_each_zone();
 }
