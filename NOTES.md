@@ -23,18 +23,12 @@
 - Two unmeasured stretches that meet at the shoe are named as two.
 - The point halfway between two readings is rounded toward the surface, to 0.01 ft.
 - There's one string of casing at most, which starts at the surface.
-- Each depth in the casing takes the nearest reading above the shoe. It's damaged if that's more than 1 in
-  from the inside diameter that was given, and is otherwise sound, whatever the washout diameter is.
-- A long gap in the casing is unmeasured if it has a damaged reading at either end. Any other, and casing
-  with no readings, is sound casing of the diameter that was given.
-- A reading exactly at the shoe only counts for whether the pipe passes, and is named at its own depth.
+- A tight reading exactly at the shoe is named at its own depth.
 - A reading whose diameter is zero or less is skipped, whatever its depth. Any other that's out of order,
   repeats a depth or is outside the hole fails the whole log.
 - A seat lies outside its zone, so a seat that's longer than the margin serves as the margin. At the
   surface or the bottom it can run into the zone, and a hole that's shorter than the seat has to be sound
   throughout.
-- Total depth is always a seat for a plug's bottom, whatever the wall is like there. A nearer seat still
-  comes first.
 - Unmeasured hole is never a seat. An end that moves across it to find one, or to reach total depth, makes
   the plug cross it, and the plug is then refused for that stretch.
 - A refused plug is still merged with those that it overlaps, and the merged plug is judged as a whole.

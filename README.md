@@ -39,10 +39,14 @@ dist/c/plugs.h describes every field.
 - **Free each result** with its `plugs_drop_` function. Threads can share a well.
 
 ## How it plans
-1. Each depth takes the diameter of the nearest reading, or of the casing. That bridges gaps of up to
-   `max_gap`, and a longer one is unmeasured. Rock wider than `washout_diameter` is badly washed out.
+1. Each depth takes the diameter of the nearest reading on its own side of the shoe, which bridges gaps of
+   up to `max_gap`. A reading exactly at the shoe only counts for whether the pipe passes.
+   - Rock wider than `washout_diameter` is badly washed out. A longer gap in the open hole is unmeasured.
+   - Casing that reads more than 1 in wider or narrower than its `inside` is damaged. A longer gap with a
+     damaged reading at either end is unmeasured. Any other, and casing with no readings, is sound casing
+     of diameter `inside`.
 2. A plug covers its zone plus `margin`. Each end then moves outward, by up to `max_shift`, until it
-   stands in `seat` feet of unbroken sound rock or casing.
+   stands in `seat` feet of unbroken sound rock or casing. Total depth is always a seat for a bottom.
 3. Plugs that overlap or touch are merged, and so is one that the cement of the plug below would reach.
 4. Sacks cover the plug's volume plus `excess_percent`, rounded up. The water leaves the cement level
    inside and outside the pipe, and is rounded down.
@@ -51,15 +55,25 @@ dist/c/plugs.h describes every field.
 
 [NOTES.md](NOTES.md) has the choices that were made where the spec is silent.
 
+## Limits
+- **It can't tell a closed caliper or a change of casing size from damage.** Readings that shouldn't count
+  have to be left out, or passed as zero.
+- **A sparse log doesn't show wear.** Between sound readings that are more than `max_gap` apart, the casing's
+  diameter is taken to be `inside`, even if both read up to 1 in wider.
+- **Two refused plugs aren't joined in order to seat them.** Zones on each side of a washout that's too long
+  for `max_shift` are both refused. Passing them as one zone gives the joined plug.
+
 ## What's proved
 These hold for every input that's in range. They're about the hole as step 1 builds it from the log, and
 they stop at the values that the library returns.
 
 **The hole**
 - It's built as step 1 says, and each unmeasured stretch runs the whole way between two readings, or to
-  an end of the open hole.
-- No warning in the log of the open hole is lost. No seat runs across a washed-out reading, and no plug is
-  planned below a reading that's too tight for the pipe. Readings inside the casing aren't used.
+  an end of the casing or the open hole.
+- No plug is planned below a reading that's too tight for the pipe, whether it's in the casing, at the shoe
+  or in the open hole.
+- No seat runs across a damaged or washed-out reading, though a bottom at total depth needs no sound wall.
+  The hole just above such a reading has its diameter, or else is unmeasured.
 - A log or a list of zones is only refused if something is wrong with it, and the error names the first
   reading or zone that's wrong.
 - `barrels_in` gives the volume of any measured span in the hole, to the nearest 0.01 barrel.
@@ -71,8 +85,8 @@ they stop at the values that the library returns.
   nearest seat within reach, or where the search began if there's none.
 - Plugs are merged only when they must be. If a row had stopped at the top of one of its deeper parts, it
   or its set cement would have met another zone's plug.
-- A planned plug's ends are seated and never in badly washed-out rock, even at the surface or the bottom.
-  The pipe fits through all the measured hole down to it.
+- A planned plug's ends are seated. They're never in damaged casing or badly washed-out rock, even at the
+  surface, except for a bottom at total depth. The pipe fits through all the measured hole down to it.
 
 **What's pumped**
 - A planned plug has the fewest whole sacks that fill it with the excess. Both cement tops are right to
@@ -87,7 +101,7 @@ they stop at the values that the library returns.
 - A plug is refused only for a reason in step 5, and gives the first in the order that NOTES.md lists.
 - A tight hole is named at the first depth that the pipe can't pass.
 - A refusal for no seat names the depths from the seat that an end lacks, out to as far as that end may
-  move, and there's no seat anywhere in them.
+  move, and it has no seat anywhere in them. A bottom that can reach total depth is never refused for this.
 
 Building a well and planning always end, and nothing panics, unless memory runs out.
 
@@ -101,9 +115,9 @@ The ranges of the settings and the zones, on each call from C.
 - The messages.
 - The C interface, by [hosts/c/tests.c](hosts/c/tests.c). That includes the largest log, of ten million
   readings, which takes about a second and 470 MB with 10,000 zones.
-- That planning doesn't read a long log again for each zone, whether it's sound, washed out or full of
-  gaps. An end's search still takes about one step for each `seat` feet that it has to move, so it's slow
-  with a tiny `seat` and a huge `max_shift`.
+- That planning doesn't read a long log again for each zone, whether it's sound, washed out, damaged or
+  full of gaps. An end's search still takes about one step for each `seat` feet that it has to move, so
+  it's slow with a tiny `seat` and a huge `max_shift`.
 
 Two slow, plain models also check whole tables, on random wells. [tests/model.tests](tests/model.tests)
 looks at every 0.01 ft of a tiny one. [tests/full_size.tests](tests/full_size.tests) draws wells of up to

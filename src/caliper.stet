@@ -1,5 +1,5 @@
 // Turns a caliper log into sections of hole that run from the surface to the bottom, bridging the
-// short gaps in the log and marking the long ones.
+// short gaps in the log and marking the hole that it leaves unmeasured.
 
 import ./units { Depth, Diameter, Feet, Inches, Length, Span }
 
