@@ -163,3 +163,21 @@ test "a plug is refused if the pipe can't follow it to the bottom" {
   expect row_for(well_with([(1900, 1999, 18), (2000, 2000, 2)]), 1800, 1860)
     == refused(1750, 2000, :too_tight(1999.5))
 }
+
+test "two refused plugs aren't joined, unless their zones are passed as one" {
+  well = well_with([(1100, 1600, 18)])
+  expect plan(well, job, [span(1050, 1100), span(1600, 1650)]) == [
+    refused(1550, 1700, :no_seat(span(1450, 1570))),
+    refused(1000, 1150, :no_seat(span(1130, 1250))),
+  ]
+  joined = row_for(well, 1050, 1650)
+  expect joined.plug == span(1000, 1700) and joined.outcome is :planned(_)
+}
+
+test "casing that was given as too tight stops the pipe, except where it's unmeasured" {
+  unlogged = well_with([(0, 799, 0)], inside: 2.5)
+  expect row_for(unlogged, 1050, 1150) == refused(1000, 1200, :too_tight(0))
+
+  unmeasured = well_with([(0, 799, 0), (400, 400, 20)], inside: 2.5)
+  expect plug_and_sacks(row_for(unmeasured, 1050, 1150)) == (span(1000, 1200), 58)
+}
