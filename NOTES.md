@@ -1,9 +1,7 @@
 # Notes
 
 ## Open questions
-- **Should unmeasured casing stop a pipe that's too wide for the casing as it was given?** It doesn't, since
-  unmeasured hole above a plug is taken to let the pipe through. So if 2.5 in casing has one reading, of
-  20 in, all of it is unmeasured, and a plug below the shoe is planned for 2.875 in pipe.
+None.
 
 ## Rules that must always hold
 1. Every plug covers its zones plus my margin, and no zone is left out of the table.
@@ -15,6 +13,10 @@
    total depth.
 6. The water never pushes the cement past its balance, where it would wash into the plug.
 7. I'm never given a plug below any reading that my pipe can't pass.
+8. My pipe never stands in a longer column of cement than my limit.
+9. A plug's stages join from its bottom to its top, with no gap or overlap, and each has the sacks to fill
+   its own part.
+10. No stage's water pushes its cement past balance, and no stage's cement enters an unmeasured stretch.
 
 ## Other rules
 - The casing and the open hole each have their own gaps, which include the stretches from their top to
@@ -34,9 +36,24 @@
 - A refused plug is still merged with those that it overlaps, and the merged plug is judged as a whole.
   Other rows aren't affected.
 - A refusal gives one reason, the first of these: the plug crosses a gap, the pipe can't pass, the top has
-  no seat, the bottom has no seat, the cement rises into a gap.
+  no seat, the bottom has no seat. Then, for each stage from the bottom up: the cement rises into a gap, the
+  plug can't be staged.
 - One reading that's no wider than the pipe refuses every plug below it, even if the hole is unmeasured on
-  both sides of it. Otherwise, unmeasured hole above a plug is taken to let the pipe through.
+  both sides of it. Unmeasured casing stops a pipe that's no narrower than the inside diameter that was
+  given, from that stretch's top. Otherwise, unmeasured hole above a plug is taken to let the pipe through.
+- A job may limit the column, which runs from a stage's bottom to its top of cement with the pipe in. It may
+  equal the limit. With no limit, a plug is one stage.
+- Each stage is worked out as a plug of its own. Spare cement from the stage below never counts toward it.
+- Stages go up from the plug's bottom, until all that's left is within the limit. A joint is at the
+  shallowest depth that keeps the column within the limit and leaves `seat` feet of plug above. If that
+  leaves less than `seat` feet below, the plug can't be staged, and the refusal names that stage's bottom.
+  Earlier joints aren't moved to avoid it.
+- A joint then moves down, by up to `max_shift`, to the nearest depth with `seat` feet of sound wall just
+  below, all inside its stage. If there's none it stays, and that stage is marked unseated. It may lie in
+  a zone.
+- Before each stage, all that's left is taken as one. If that cement would rise into a gap whose bottom is
+  less than the limit above the stage's bottom, the plug is refused.
+- A planned row gives its total sacks, but no total of water, which a crew might pump in one go.
 - Cement tops count all of the slurry, including the excess and the rest of the last sack.
 - Slurry that would overflow at the surface with the pipe in is given as `top_up`. It's part of the
   sacks, and isn't in addition to them. It includes the excess, so some may be left once the hole is full.
@@ -53,7 +70,8 @@
 - An end at the surface needs a seat, so a washout or damaged casing in the first `seat` feet refuses a plug
   that has to end there.
 - A plug crosses a stretch that only its cement rises into, even if that's only with the pipe in.
-- Plugs overlap if one's spare cement reaches the next, so they're merged.
+- Plugs overlap if one's spare cement reaches the next, so they're merged. Only the last stage's counts, and
+  a merged plug is staged afresh from its bottom.
 - There's no spacer. The well is taken to be full of the same water that pushes the cement, so the cement
   balances when it's level inside and outside the pipe.
 - The units are feet, inches, barrels and cubic feet per sack. There's no metric form.
