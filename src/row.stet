@@ -23,7 +23,7 @@ Refusal is Shown {
       :unmeasured(gaps) =>
         "the hole is unmeasured from {gaps.map(gap => "{gap}").join(" and from ")}"
       :too_tight(depth) => "the work pipe can't pass {depth} ft"
-      :no_seat(span) => "there's too little sound rock to seat an end from {span}"
+      :no_seat(span) => "there's too little sound rock or casing to seat an end from {span}"
     }
   }
 }

@@ -45,5 +45,5 @@ test "a plug is refused if an end is in washed-out rock" {
   expect refusal([(1180, 1181, 13)]) == :no_seat(span(1180, 1300))
   expect refusal([(1020, 1180, 13)]) is none
   expect Refusal.no_seat(span(900, 1020)).message()
-    == "there's too little sound rock to seat an end from 900.00 to 1020.00 ft"
+    == "there's too little sound rock or casing to seat an end from 900.00 to 1020.00 ft"
 }
