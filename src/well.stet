@@ -1,6 +1,8 @@
 // A well's shape, with a running volume from the surface down.
 
-import ./caliper { BadLog, Hole, Narrowing, Reading, Section, Wall, are_narrowings, run_down_to }
+import ./caliper {
+  BadLog, Casing, Hole, Narrowing, Reading, Section, Wall, are_narrowings, run_down_to,
+}
 import ./units {
   Barrels, Depth, Diameter, Feet, HoleVolume, Length, Span, area, barrels, is_nearest_to,
 }
@@ -8,6 +10,7 @@ import ./units {
 // Its fields are private, so C gets a handle. Nothing changes it once it's built.
 pub type Well {
   pub readonly total_depth: Length,
+  casing: Casing?,
   pub readonly sections: List<Section>,
   // The running volume: what the hole holds above each section.
   volumes_above: List<HoleVolume>,
@@ -35,6 +38,7 @@ export fn Well.new(hole: Hole, readings: [Reading]) -> Well fails BadLog {
   claim if fails problem { hole.is_first_problem(problem, readings) }
   claim if succeeds {
     result.total_depth == hole.total_depth
+      and result.casing == hole.casing
       and hole.is_described_by(result.sections, readings)
       and are_narrowings(result.narrowings, readings)
   }
@@ -71,7 +75,16 @@ export fn Well.new(hole: Hole, readings: [Reading]) -> Well fails BadLog {
   gaps = sections.filter(s => s.wall is :unmeasured).map(s => s.span)
   flaws = sections.filter(s => s.wall is not :sound(_)).map(s => s.span)
   narrowings = caliper.narrowings_of(hole, readings)
-  well = Well { total_depth: hole.total_depth, sections, volumes_above, gaps, flaws, narrowings }
+  well = Well {
+    total_depth: hole.total_depth,
+    casing: hole.casing,
+    sections,
+    volumes_above,
+    gaps,
+    flaws,
+    narrowings,
+  }
+
   prove every reading in readings {
     if hole.shows_unsound_wall(reading) {
       well.has_no_seat_across(reading.depth) and well.has_no_other_size_at(reading)
@@ -172,13 +185,30 @@ pub fn Well.clear_depth(self, pipe: Diameter) -> Depth {
   claim result == @total_depth or @is_first_tight_spot(pipe, result)
 
   proof in_order(@sections, @total_depth)
-  tight = @sections.first_where(section => section.wall is :sound(d) | :unsound(d) and d <= pipe)
+  tight = @sections.first_where(section => @opening(section) is some(d) and d <= pipe)
   var depth = tight?.span.top else @total_depth
-  for narrowing in @narrowings {
+
+  // Without this step, the proof takes a long search.
+  prove every section in @sections {
+    if @is_too_tight(section, pipe) { depth <= section.span.top }
+  }
+
+  for at, narrowing in @narrowings {
+    invariant every done in @narrowings[..at] { done.diameter > pipe or depth <= done.depth }
+
     if narrowing.diameter <= pipe { depth = min(depth, narrowing.depth) }
   }
 
   depth
+}
+
+// Returns the diameter that a pipe has to pass. Unmeasured open hole has none.
+fn Well.opening(self, section: Section) -> Diameter? {
+  match section.wall {
+    :sound(diameter) | :unsound(diameter) => diameter
+    :unmeasured if @casing is some(casing) and section.span.top < casing.shoe => casing.inside
+    :unmeasured => none
+  }
 }
 
 // The answer only means something if there's no gap between the two depths.
@@ -252,14 +282,20 @@ pub spec fn Well.is_sound(self, top: Feet, bottom: Feet) -> Bool {
 
 pub spec fn Well.is_clear(self, pipe: Diameter, depth: Depth) -> Bool {
   (every section in @sections {
-    if section.span.top < depth and section.wall is :sound(d) | :unsound(d) { d > pipe }
+    if section.span.top < depth { not @is_too_tight(section, pipe) }
   }) and every narrowing in @narrowings { narrowing.depth >= depth or narrowing.diameter > pipe }
 }
 
-// Whether the pipe passes all the measured hole above this depth, but not the hole just below it.
+spec fn Well.is_too_tight(self, section: Section, pipe: Diameter) -> Bool {
+  if section.wall is :sound(diameter) | :unsound(diameter) { return diameter <= pipe }
+
+  @casing is some(casing) and section.span.top < casing.shoe and casing.inside <= pipe
+}
+
+// Whether the pipe passes all the hole above this depth, but not the hole just below it.
 pub spec fn Well.is_first_tight_spot(self, pipe: Diameter, depth: Depth) -> Bool {
   starts_tight_section = any section in @sections {
-    section.span.top == depth and section.wall is :sound(d) | :unsound(d) and d <= pipe
+    section.span.top == depth and @is_too_tight(section, pipe)
   }
 
   has_tight_reading = any n in @narrowings { n.depth == depth and n.diameter <= pipe }

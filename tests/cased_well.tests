@@ -174,10 +174,27 @@ test "two refused plugs aren't joined, unless their zones are passed as one" {
   expect joined.plug == span(1000, 1700) and joined.outcome is :planned(_)
 }
 
-test "casing that was given as too tight stops the pipe, except where it's unmeasured" {
+test "casing that was given as too tight stops the pipe, even where it's unmeasured" {
   unlogged = well_with([(0, 799, 0)], inside: 2.5)
   expect row_for(unlogged, 1050, 1150) == refused(1000, 1200, :too_tight(0))
 
   unmeasured = well_with([(0, 799, 0), (400, 400, 20)], inside: 2.5)
-  expect plug_and_sacks(row_for(unmeasured, 1050, 1150)) == (span(1000, 1200), 58)
+  expect row_for(unmeasured, 1050, 1150) == refused(1000, 1200, :too_tight(0))
+}
+
+test "unmeasured casing is too tight from its top, unless it was given as wider than the pipe" {
+  // Every reading lets the pipe through, and the casing is unmeasured from 400 to 500 ft.
+  log: List<(Int, Int, Inches)> = [(0, 799, 3), (400, 400, 20), (401, 499, 0)]
+  tight = well_with(log, inside: 2.875)
+  expect row_for(tight, 1050, 1150) == refused(1000, 1200, :too_tight(400))
+  expect row_for(tight, 200, 250).outcome is :planned(_)
+  expect row_for(tight, 440, 460).outcome == :refused(:unmeasured([span(400, 500)]))
+
+  wider = well_with(log, inside: 2.876)
+  expect plug_and_sacks(row_for(wider, 1050, 1150)) == (span(1000, 1200), 58)
+}
+
+test "unmeasured open hole lets the pipe through, whatever the casing above it was given as" {
+  well = well_with([(0, 799, 3), (800, 850, 0)], inside: 2.875)
+  expect plug_and_sacks(row_for(well, 1050, 1150)) == (span(1000, 1200), 58)
 }

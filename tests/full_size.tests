@@ -18,7 +18,14 @@ type Case { hole: Hole, log: List<Reading>, job: Job, zones: List<Span> }
 
 // The model's depths are in hundredths of a foot. A stretch has no diameter if it's unmeasured.
 type Stretch { top: Int, bottom: Int, diameter: Inches? = none, is_sound: Bool = false }
-type Model { depth: Int, stretches: List<Stretch>, readings: List<Reading>, job: Job }
+
+type Model {
+  depth: Int,
+  casing: Casing?,
+  stretches: List<Stretch>,
+  readings: List<Reading>,
+  job: Job,
+}
 
 // Its volumes count 10^-17 cubic inches, which makes these whole. A thread is 0.001 in across and
 // 0.12 in long, so it holds 3 * pi * 10^-8 cubic inches, and pi is taken to nine places.
@@ -56,7 +63,13 @@ fn Case.model(self) -> Model {
     }
   }
 
-  Model { depth, stretches: stretches.filter(s => s.top < s.bottom), readings, job: @job }
+  Model {
+    depth,
+    casing: @hole.casing,
+    stretches: stretches.filter(s => s.top < s.bottom),
+    readings,
+    job: @job,
+  }
 }
 
 fn Case.cased_stretches(self, casing: Casing, steel: [Reading]) -> List<Stretch> {
@@ -144,13 +157,19 @@ fn Model.pour(self, bottom: Int, slurry: i128, steel: i128) -> (Int, i128) {
   (top, max(left, 0))
 }
 
+fn Model.stops_pipe(self, stretch: Stretch) -> Bool {
+  pipe = @job.pipe.outside
+  if stretch.diameter is some(diameter) { return diameter <= pipe }
+  @casing is some(casing) and stretch.bottom <= casing.shoe.units and pipe >= casing.inside
+}
+
 fn Model.outcome(self, plug: Span) -> Outcome {
   Job { pipe, cement, placing } = @job
   (top, bottom) = (plug.top.units, plug.bottom.units)
   gaps = @gaps(top, bottom)
   if not gaps.is_empty() { return :refused(:unmeasured(gaps)) }
 
-  tight = @stretches.filter(s => s.diameter is some(d) and d <= pipe.outside).map(s => s.top)
+  tight = @stretches.filter(s => @stops_pipe(s)).map(s => s.top)
     + @readings.filter(r => r.diameter <= pipe.outside).map(r => r.depth.units)
   if tight.min() is some(at) and at < bottom { return :refused(:too_tight(Feet.units(at))) }
 

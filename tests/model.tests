@@ -15,7 +15,7 @@ import ../src/well { Well }
 
 // The model's depths are all in hundredths of a foot, and a cell is one of those.
 type Cell = measured(Inches, Bool) | missing(Span)
-type Model { cells: List<Cell>, readings: List<Reading>, job: Job }
+type Model { cells: List<Cell>, casing: Casing?, readings: List<Reading>, job: Job }
 
 fn span(top: Int, bottom: Int) -> Span { Span { top: Feet.units(top), bottom: Feet.units(bottom) } }
 
@@ -97,6 +97,14 @@ fn Model.pour(self, bottom: Int, slurry: F64, steel: F64) -> (Int, F64) {
   (top, max(left, 0.0))
 }
 
+fn Model.stops_pipe(self, at: Int) -> Bool {
+  pipe = @job.pipe.outside
+  match @cells[at] {
+    :measured(diameter, _) => diameter <= pipe
+    :missing(_) => @casing is some(casing) and at < casing.shoe.units and pipe >= casing.inside
+  }
+}
+
 fn Model.outcome(self, plug: Span) -> Outcome {
   (top, bottom) = (plug.top.units, plug.bottom.units)
   var gaps = List<Span>(), volume = 0.0
@@ -112,9 +120,7 @@ fn Model.outcome(self, plug: Span) -> Outcome {
   pipe = @job.pipe
   tight_readings = @readings.filter(r => r.diameter <= pipe.outside).map(r => r.depth.units)
   for at in 0..bottom {
-    if tight_readings.has(at) or (@cells[at] is :measured(d, _) and d <= pipe.outside) {
-      return :refused(:too_tight(Feet.units(at)))
-    }
+    if tight_readings.has(at) or @stops_pipe(at) { return :refused(:too_tight(Feet.units(at))) }
   }
 
   (seat, shift) = (@job.placing.seat.units, @job.placing.max_shift.units)
@@ -214,7 +220,7 @@ fn compare(seed: u64) -> List<Row> {
   rows = plan(Well(hole, log), job, zones)
   readings = log.filter(r => r.diameter > 0)
   cells = List.filled_by(depth, at => cell_at(at, hole, readings))
-  expect rows == Model { cells, readings, job }.plan(zones)
+  expect rows == Model { cells, casing: hole.casing, readings, job }.plan(zones)
   rows
 }
 
