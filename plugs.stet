@@ -200,8 +200,8 @@ spec fn cement_reaches(well: Well, job: Job, plug: Span, depth: Depth) -> Bool {
   any row: Row {
     row.plug == plug
       and job.is_right(well, row)
-      and row.outcome is :planned(pumping)
-      and pumping.top_pipe_out <= depth
+      and row.stages().last() is some(last)
+      and last.pumping.top_pipe_out <= depth
   }
 }
 
@@ -224,5 +224,5 @@ spec fn are_apart(rows: [Row]) -> Bool {
 // Whether the plug ends above both the row's plug and its set cement, without touching them.
 spec fn is_above(plug: Span, row: Row) -> Bool {
   plug.bottom < row.plug.top
-    and if row.outcome is :planned(pumping) { plug.bottom < pumping.top_pipe_out }
+    and if row.stages().last() is some(last) { plug.bottom < last.pumping.top_pipe_out }
 }

@@ -8,7 +8,7 @@ fn plugs(rows: [Row]) -> List<Span> { rows.map(row => row.plug) }
 test "zones that are far apart get a plug each, deepest first" {
   rows = plan(well_with([]), usual_job, [span(500, 600), span(1500, 1600), span(1050, 1150)])
   expect plugs(rows) == [span(1450, 1650), span(1000, 1200), span(450, 650)]
-  expect rows.all(row => row.outcome is :planned(pumping) and pumping.sacks == 69)
+  expect rows.all(row => row.outcome is :planned(schedule) and schedule.sacks == 69)
 }
 
 test "no zones need no plugs" { expect plan(well_with([]), usual_job, []).is_empty() }

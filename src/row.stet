@@ -1,5 +1,7 @@
 // Decides whether one plug can be set, and fills in its row of the table.
 
+part staging
+
 import ./cement { Cement }
 import ./placing { Placing }
 import ./pumping { Pipe, Pumping, balance }
@@ -31,7 +33,7 @@ Refusal is Shown {
 // Returns the reason in words, with its depths. Free it when you're done.
 export fn Refusal.message(self) -> Text { "{self}" }
 
-pub type Outcome = planned(Pumping) | refused(Refusal)
+pub type Outcome = planned(Schedule) | refused(Refusal)
 pub data Row { plug: Span, outcome: Outcome }
 
 // `clear_depth` is how deep the pipe can be run. Finding it reads the whole log, so a plan does
@@ -53,14 +55,19 @@ pub fn Job.row_for(self, well: Well, clear_depth: Depth, plug: Span) -> Row {
   column = Span { top: pumping.top_pipe_in, bottom: plug.bottom }
   if well.last_gap_in(column) is some(gap) { return refuse(plug, :unmeasured([gap])) }
 
-  Row { plug, outcome: :planned(pumping) }
+  schedule = Schedule { sacks: pumping.sacks, stages: [Stage { span: plug, pumping }] }
+  Row { plug, outcome: :planned(schedule) }
 }
 
 fn refuse(plug: Span, take reason: Refusal) -> Row { Row { plug, outcome: :refused(reason) } }
 
-// Returns the shallowest depth that the row takes up once its cement is set.
-pub fn Row.highest(self) -> Depth {
-  if @outcome is :planned(pumping) { pumping.top_pipe_out } else { @plug.top }
+// Returns the shallowest depth that the row takes up once its cement is set. Only the last stage's
+// spare cement stays in the hole.
+pub fn Row.highest(self) -> Depth { @stages().last()?.pumping.top_pipe_out else @plug.top }
+
+// A refused row has none.
+pub fn Row.stages(self) -> [Stage] {
+  if @outcome is :planned(schedule) { schedule.stages } else { [] }
 }
 
 // The rest of this file is the terms that the claims use.
@@ -74,8 +81,11 @@ pub spec fn Job.is_right(self, well: Well, row: Row) -> Bool {
   is_seated = @placing.is_seated(well, plug)
 
   match row.outcome {
-    :planned(pumping) => {
-      pumping.is_right_for(well, plug, @pipe, @cement)
+    :planned(schedule) => {
+      [Stage { span, pumping }] = schedule.stages else return false
+      span == plug
+        and schedule.sacks == pumping.sacks
+        and pumping.is_right_for(well, plug, @pipe, @cement)
         and well.is_measured(Span { top: pumping.top_pipe_in, bottom: plug.bottom })
         and is_clear
         and is_seated

@@ -5,7 +5,7 @@ import ../src/caliper { Casing, Hole, Reading }
 import ../src/cement { Cement }
 import ../src/placing { Placing }
 import ../src/pumping { Pumping }
-import ../src/row { Job, Refusal, Row }
+import ../src/row { Job, Refusal, Row, Schedule, Stage }
 import ../src/sample { span, usual_job }
 import ../src/units { Depth, Diameter, Feet, Inches, Span }
 import ../src/well { Well }
@@ -39,11 +39,12 @@ fn refused(top: Depth, bottom: Depth, take reason: Refusal) -> Row {
 }
 
 fn planned(top: Depth, bottom: Depth, pumping: Pumping) -> Row {
-  Row { plug: span(top, bottom), outcome: :planned(pumping) }
+  stage = Stage { span: span(top, bottom), pumping }
+  Row { plug: stage.span, outcome: :planned(Schedule { sacks: pumping.sacks, stages: [stage] }) }
 }
 
 fn plug_and_sacks(row: Row) -> (Span, Int)? {
-  if row.outcome is :planned(pumping) { (row.plug, pumping.sacks) } else { none }
+  if row.outcome is :planned(schedule) { (row.plug, schedule.sacks) } else { none }
 }
 
 test "parted casing is filled as it was measured" {

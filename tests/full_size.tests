@@ -10,7 +10,7 @@ import ../src/caliper { Casing, Hole, Reading }
 import ../src/cement { Cement, CubicFeet }
 import ../src/placing { Placing }
 import ../src/pumping { Pipe, Pumping }
-import ../src/row { Job, Outcome, Row }
+import ../src/row { Job, Outcome, Row, Schedule, Stage }
 import ../src/units { Barrels, Feet, Inches, Span }
 import ../src/well { Well }
 
@@ -192,14 +192,21 @@ fn Model.outcome(self, plug: Span) -> Outcome {
   met = @gaps(top_in, bottom)
   if not met.is_empty() { return :refused(:unmeasured(met)) }
 
-  :planned(Pumping {
+  pumping = Pumping {
     sacks: Int(sacks),
     slurry: nearest_barrels(slurry),
     top_pipe_in: Feet.units(top_in),
     top_pipe_out: Feet.units(@pour(bottom, slurry, 0).0),
     water: barrels_down(cylinder(pipe.inside, top_in)),
     top_up: nearest_barrels(left),
-  })
+  }
+
+  :planned(Schedule { sacks: pumping.sacks, stages: [Stage { span: plug, pumping }] })
+}
+
+fn top_of_set_cement(outcome: Outcome) -> Feet? {
+  :planned(schedule) = outcome else return none
+  schedule.stages[schedule.stages.size - 1].pumping.top_pipe_out
 }
 
 // Starts a row with the deepest plug that's left, and takes in the next for as long as they meet.
@@ -207,7 +214,7 @@ fn Model.plan(self, zones: [Span]) -> List<Row> {
   var left = zones.map(zone => @place(zone)).sorted_by(plug => plug.bottom), rows = List<Row>()
   while left.pop() is some(plug) {
     outcome = @outcome(plug)
-    reach = if outcome is :planned(pumping) { pumping.top_pipe_out } else { plug.top }
+    reach = top_of_set_cement(outcome) else plug.top
     if left.last() is some(next) and next.bottom >= reach {
       left[left.size - 1] = Span { top: min(next.top, plug.top), bottom: plug.bottom }
     } else {
@@ -255,11 +262,11 @@ fn Case.compare(self) -> List<Row> {
   expect plan(well, @job, @zones.reversed() + @zones) == rows
 
   for row in rows {
-    :planned(pumping) = row.outcome else continue
+    :planned(schedule) = row.outcome else continue
     @expect_no_warning(row.plug)
     volume = model.volume(row.plug.top.units, row.plug.bottom.units)
     expect well.barrels_in(row.plug) == nearest_barrels(volume)
-    expect F64(pumping.sacks) * F64(@job.cement.sack_yield)
+    expect F64(schedule.sacks) * F64(@job.cement.sack_yield)
       >= model.cubic_feet(row.plug) * (1.0 + F64(@job.cement.excess_percent) / 100.0)
   }
 
@@ -268,8 +275,8 @@ fn Case.compare(self) -> List<Row> {
 
 // Expects at least this many rows of each kind, so that agreeing with the model means something.
 fn expect_every_kind(rows: [Row], least: Int) {
-  expect rows.count(row => row.outcome is :planned(pumping) and pumping.water > 0) >= 10 * least
-  expect rows.count(row => row.outcome is :planned(pumping) and pumping.top_up > 0) >= least
+  expect rows.count(row => row.stages().any(stage => stage.pumping.water > 0)) >= 10 * least
+  expect rows.count(row => row.stages().any(stage => stage.pumping.top_up > 0)) >= least
   expect rows.count(row => row.outcome is :refused(:too_tight(_))) >= least
   expect rows.count(row => row.outcome is :refused(:no_seat(_))) >= least
   for is_above_plug in [false, true] {
@@ -481,6 +488,6 @@ test "the plans at the limits have every kind of outcome, and the largest number
   expect_every_kind(rows, 50)
   expect rows.any(row => row.outcome is :planned(_) and row.plug == span(0, deepest))
   expect rows.any(row => row.outcome is :planned(_) and row.plug == span(0, 1))
-  expect rows.any(row => row.outcome is :planned(pumping) and pumping.sacks > 200_000_000_000)
-  expect rows.any(row => row.outcome is :planned(pumping) and pumping.water > 3_800_000)
+  expect rows.any(row => row.stages().any(stage => stage.pumping.sacks > 200_000_000_000))
+  expect rows.any(row => row.stages().any(stage => stage.pumping.water > 3_800_000))
 }

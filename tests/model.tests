@@ -9,7 +9,7 @@ import ../src/caliper { Casing, Hole, Reading }
 import ../src/cement { Cement, CubicFeet }
 import ../src/placing { Placing }
 import ../src/pumping { Pipe, Pumping }
-import ../src/row { Job, Outcome, Row }
+import ../src/row { Job, Outcome, Row, Schedule, Stage }
 import ../src/units { Barrels, Feet, Inches, Span }
 import ../src/well { Well }
 
@@ -138,14 +138,21 @@ fn Model.outcome(self, plug: Span) -> Outcome {
   (top_in, left) = @pour(bottom, sacks * sack, cubic_feet_per_cell(pipe.outside) - bore)
   if @cells[top_in] is :missing(gap) { return :refused(:unmeasured([gap])) }
 
-  :planned(Pumping {
+  pumping = Pumping {
     sacks: sacks.to_int() else panic("it's small"),
     slurry: to_barrels(sacks * sack, :half_up),
     top_pipe_in: Feet.units(top_in),
     top_pipe_out: Feet.units(@pour(bottom, sacks * sack, 0.0).0),
     water: to_barrels(bore * F64(top_in), :floor),
     top_up: to_barrels(left, :half_up),
-  })
+  }
+
+  :planned(Schedule { sacks: pumping.sacks, stages: [Stage { span: plug, pumping }] })
+}
+
+fn top_of_set_cement(outcome: Outcome) -> Feet? {
+  :planned(schedule) = outcome else return none
+  schedule.stages[schedule.stages.size - 1].pumping.top_pipe_out
 }
 
 // Merges the deepest two plugs that meet, until no two do.
@@ -153,7 +160,7 @@ fn Model.plan(self, zones: [Span]) -> List<Row> {
   var spans = zones.map(zone => @place(zone)).sorted_by(plug => -plug.bottom), upper = 1
   while upper < spans.size {
     lower = spans[upper - 1]
-    reach = if @outcome(lower) is :planned(pumping) { pumping.top_pipe_out } else { lower.top }
+    reach = top_of_set_cement(@outcome(lower)) else lower.top
     if spans[upper].bottom < reach {
       upper += 1
     } else {
@@ -227,11 +234,12 @@ fn compare(seed: u64) -> List<Row> {
 test "a plan agrees with the model" (seed: u64) { _ = compare(seed) }
 
 test "the random jobs have every kind of outcome" {
-  var outcomes = List<Outcome>()
-  for seed in 0..300 { outcomes.append(compare(u64(seed)).map(row => row.outcome)) }
+  var rows = List<Row>()
+  for seed in 0..300 { rows.append(compare(u64(seed))) }
 
-  expect outcomes.count(outcome => outcome is :planned(pumping) and pumping.water > 0) >= 100
-  expect outcomes.count(outcome => outcome is :planned(pumping) and pumping.top_up > 0) >= 10
+  outcomes = rows.map(row => row.outcome)
+  expect rows.count(row => row.stages().any(stage => stage.pumping.water > 0)) >= 100
+  expect rows.count(row => row.stages().any(stage => stage.pumping.top_up > 0)) >= 10
   expect outcomes.count(outcome => outcome is :refused(:unmeasured(_))) >= 10
   expect outcomes.count(outcome => outcome is :refused(:too_tight(_))) >= 10
   expect outcomes.count(outcome => outcome is :refused(:no_seat(_))) >= 10

@@ -52,7 +52,7 @@ static void print_message(FILE *to, const char *lead, plugs_Text message) {
 static void print_row(const plugs_Row *row) {
   printf("%8.2f %8.2f", row->plug.top / 100.0, row->plug.bottom / 100.0);
   if (row->outcome.kind == plugs_Outcome_planned) {
-    const plugs_Pumping *p = &row->outcome.planned;
+    const plugs_Pumping *p = &row->outcome.planned.stages.data[0].pumping;
     printf(" %6lld %7.2f %8.2f %8.2f %6.2f %7.2f", (long long)p->sacks, p->slurry / 100.0,
            p->top_pipe_in / 100.0, p->top_pipe_out / 100.0, p->water / 100.0, p->top_up / 100.0);
   } else {

@@ -45,7 +45,9 @@ static bool says(plugs_Text message, const char *words) {
 static void expect_usual_plan(const plugs_Well *well) {
   plugs_RowList rows = plan(well, usual_job, &usual_zone, 1);
   EXPECT(rows.size == 1 && rows.data[0].outcome.kind == plugs_Outcome_planned);
-  plugs_Pumping pumping = rows.data[0].outcome.planned;
+  plugs_Schedule schedule = rows.data[0].outcome.planned;
+  EXPECT(schedule.sacks == 69 && schedule.stages.size == 1);
+  plugs_Pumping pumping = schedule.stages.data[0].pumping;
   EXPECT(pumping.sacks == 69 && pumping.top_pipe_in == 99199 && pumping.top_pipe_out == 99863 && pumping.water == 574);
   plugs_drop_RowList(&rows);
 }
