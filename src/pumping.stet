@@ -30,7 +30,7 @@ pub fn balance(well: Well, plug: Span, pipe: Pipe, cement: Cement) -> Pumping {
   claim result.is_right_for(well, plug, pipe, cement)
 
   batch = cement.batch_for(well.volume(plug.top, plug.bottom))
-  steel = area(pipe.outside) - area(pipe.inside)
+  steel = pipe.steel()
   top_pipe_in = level(well, plug, steel, batch.slurry)
   left_over = batch.slurry - room(well, top_pipe_in, plug.bottom, steel)
 
@@ -44,8 +44,21 @@ pub fn balance(well: Well, plug: Span, pipe: Pipe, cement: Cement) -> Pumping {
   }
 }
 
+// Returns whether the plug's cement would stand above this depth with the pipe in. That's much
+// quicker than finding where it stands.
+pub fn rises_above(well: Well, plug: Span, pipe: Pipe, cement: Cement, depth: Depth) -> Bool {
+  require plug.bottom <= well.total_depth
+
+  if depth > plug.top { return true }
+
+  batch = cement.batch_for(well.volume(plug.top, plug.bottom))
+  depth > 0 and batch.slurry > room(well, depth, plug.bottom, pipe.steel())
+}
+
 // The cross section of a pipe's wall, or 0 for no pipe.
 type Steel = Int where 0 <= it <= 40_000_000_000
+
+fn Pipe.steel(self) -> Steel { area(@outside) - area(@inside) }
 
 // Returns the depth that the slurry rises to from the plug's bottom, rounded toward the surface.
 fn level(well: Well, plug: Span, steel: Steel, slurry: Volume) -> Depth {

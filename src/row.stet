@@ -4,11 +4,17 @@ part staging
 
 import ./cement { Cement }
 import ./placing { Placing }
-import ./pumping { Pipe, Pumping, balance }
-import ./units { Depth, Span }
+import ./pumping { Pipe, Pumping, balance, rises_above }
+import ./units { Depth, Feet, Length, Span }
 import ./well { Well }
 
-pub data Job { pipe: Pipe, cement: Cement, placing: Placing }
+pub data Job {
+  pipe: Pipe,
+  cement: Cement,
+  placing: Placing,
+  // The longest column of cement that the pipe may stand in. Without it, every plug is one stage.
+  max_column: Length? = none,
+}
 
 pub type Refusal =
   // The long unmeasured stretches that the plug crosses, or else the one that its cement rises
@@ -18,6 +24,9 @@ pub type Refusal =
   | too_tight(Depth)
   // The depths in which one of the plug's ends found no seat.
   | no_seat(Span)
+  // The bottom of a stage that can't keep within `max_column` and have a seat's length of plug on
+  // each side of its joint.
+  | cannot_stage(Depth)
 
 Refusal is Shown {
   fn text(self) -> Text {
@@ -26,6 +35,7 @@ Refusal is Shown {
         "the hole is unmeasured from {gaps.map(gap => "{gap}").join(" and from ")}"
       :too_tight(depth) => "the work pipe can't pass {depth} ft"
       :no_seat(span) => "there's too little sound rock or casing to seat an end from {span}"
+      :cannot_stage(depth) => "the plug can't be staged within the longest column from {depth} ft"
     }
   }
 }
@@ -49,13 +59,7 @@ pub fn Job.row_for(self, well: Well, clear_depth: Depth, plug: Span) -> Row {
   if plug.bottom > clear_depth { return refuse(plug, :too_tight(clear_depth)) }
   if @placing.missing_seat(well, plug) is some(searched) { return refuse(plug, :no_seat(searched)) }
 
-  pumping = balance(well, plug, @pipe, @cement)
-
-  // Nobody knows how far cement gets once it's in a gap, so only the first that it meets is named.
-  column = Span { top: pumping.top_pipe_in, bottom: plug.bottom }
-  if well.last_gap_in(column) is some(gap) { return refuse(plug, :unmeasured([gap])) }
-
-  schedule = Schedule { sacks: pumping.sacks, stages: [Stage { span: plug, pumping }] }
+  schedule = @schedule_for(well, plug) catch reason { return refuse(plug, reason) }
   Row { plug, outcome: :planned(schedule) }
 }
 
@@ -97,6 +101,7 @@ pub spec fn Job.is_right(self, well: Well, row: Row) -> Bool {
       is_measured and is_clear and @placing.is_around_unseated_end(well, plug, searched)
     :refused(:unmeasured(gaps)) =>
       is_clear and is_seated and gaps.size == 1 and @first_rises_into(well, plug, gaps[0])
+    :refused(:cannot_stage(_)) => is_measured and is_clear and is_seated
   }
 }
 

@@ -47,3 +47,13 @@ test "a plug is refused if an end is in washed-out rock" {
   expect Refusal.no_seat(span(900, 1020)).message()
     == "there's too little sound rock or casing to seat an end from 900.00 to 1020.00 ft"
 }
+
+test "a gap comes first, if the same stage can't be staged either" {
+  // The plug is too short for a joint, and its column would be about 33 ft.
+  (job, plug) = (Job { ..usual_job, max_column: 31 }, span(1000, 1030))
+  expect job.row_for(well_with([]), 2000, plug).outcome == :refused(:cannot_stage(1030))
+  expect job.row_for(well_with([(980, 999, 0)]), 2000, plug).outcome
+    == :refused(:unmeasured([span(979.5, 999.5)]))
+  expect Refusal.cannot_stage(1030).message()
+    == "the plug can't be staged within the longest column from 1030.00 ft"
+}

@@ -12,3 +12,63 @@ pub data Schedule {
   // Deepest first, which is the order that they're pumped in. There's always at least one.
   stages: List<Stage>,
 }
+
+// The plug has to be in measured hole that the pipe can reach.
+fn Job.schedule_for(self, well: Well, plug: Span) -> Schedule fails Refusal {
+  require plug.bottom <= well.total_depth
+
+  var stages = List<Stage>(), sacks = 0, bottom = plug.bottom
+  while bottom > plug.top {
+    decreases bottom.units
+
+    stage = @next_stage(well, Span { top: plug.top, bottom })
+    stages.push(stage)
+    sacks += stage.pumping.sacks
+    bottom = stage.span.top
+  }
+
+  Schedule { sacks, stages }
+}
+
+// Returns the deepest stage of `rest`, which is all that's left of a plug.
+fn Job.next_stage(self, well: Well, rest: Span) -> Stage fails Refusal {
+  require rest.bottom <= well.total_depth
+
+  // Nobody knows how far cement gets once it's in a gap, so only the first that it meets is named.
+  ceiling = @ceiling(rest.bottom)
+  if well.last_gap_in(Span { top: ceiling, bottom: rest.bottom }) is some(gap)
+      and rises_above(well, rest, @pipe, @cement, gap.bottom) {
+    fail :unmeasured([gap])
+  }
+
+  var span = rest
+  if rises_above(well, rest, @pipe, @cement, ceiling) {
+    span.top = @highest_joint(well, rest) else fail :cannot_stage(rest.bottom)
+  }
+
+  Stage { span, pumping: balance(well, span, @pipe, @cement) }
+}
+
+// Returns the shallowest depth that cement may stand at, with the pipe's end at `bottom`.
+fn Job.ceiling(self, bottom: Depth) -> Depth {
+  if @max_column is some(limit) { max(bottom - limit, 0) } else { 0 }
+}
+
+// Returns the shallowest depth that keeps the column within the limit, and has a seat's length of
+// the plug on each side.
+fn Job.highest_joint(self, well: Well, rest: Span) -> Depth? {
+  require rest.bottom <= well.total_depth
+
+  ceiling = @ceiling(rest.bottom)
+  highest = max(rest.top + @placing.seat, ceiling)
+  lowest = rest.bottom - @placing.seat
+  if highest > lowest { return none }
+
+  shift = ((lowest - highest).units + 1).partition_point(down => {
+    span = Span { top: highest + Feet.units(down), bottom: rest.bottom }
+    rises_above(well, span, @pipe, @cement, ceiling)
+  })
+
+  joint = highest + Feet.units(shift)
+  if joint <= lowest { joint } else { none }
+}

@@ -15,7 +15,7 @@ const job = Job { ..usual_job, cement: Cement { sack_yield: 1.18, excess_percent
 // Returns 2000 ft of hole that's cased to 800 ft, with a reading at every whole foot. Each change
 // gives a range of them another diameter, including both of its ends, or takes them away if
 // that's 0.
-fn well_with(changes: [(Int, Int, Inches)], inside: Diameter = 8.097) -> Well {
+pub fn well_with(changes: [(Int, Int, Inches)], inside: Diameter = 8.097) -> Well {
   var readings = List.filled_by(2001, foot => {
     Reading { depth: Feet(foot), diameter: if foot < 800 { 8.097 } else { 7.875 } }
   })
@@ -34,7 +34,7 @@ fn row_for(well: Well, top: Depth, bottom: Depth, max_shift: Depth = 100) -> Row
   row
 }
 
-fn refused(top: Depth, bottom: Depth, take reason: Refusal) -> Row {
+pub fn refused(top: Depth, bottom: Depth, take reason: Refusal) -> Row {
   Row { plug: span(top, bottom), outcome: :refused(reason) }
 }
 

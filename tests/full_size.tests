@@ -164,7 +164,7 @@ fn Model.stops_pipe(self, stretch: Stretch) -> Bool {
 }
 
 fn Model.outcome(self, plug: Span) -> Outcome {
-  Job { pipe, cement, placing } = @job
+  Job { pipe, cement, placing, max_column: _ } = @job
   (top, bottom) = (plug.top.units, plug.bottom.units)
   gaps = @gaps(top, bottom)
   if not gaps.is_empty() { return :refused(:unmeasured(gaps)) }
