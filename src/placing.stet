@@ -8,9 +8,10 @@ pub data Placing {
   margin: Depth,
   // The unbroken length of sound rock or casing that each end of a plug has to stand in. It lies
   // outside the zone where the hole has room, so it also serves as the margin if it's longer. A
-  // bottom at total depth needs none.
+  // bottom at total depth needs none. A joint between two stages looks for the same length below
+  // it.
   seat: Length,
-  // How much further than that an end may move to find its seat.
+  // How much further than that an end may move to find its seat, and how far a joint may move down.
   max_shift: Depth,
 }
 
@@ -38,6 +39,20 @@ pub fn Placing.missing_seat(self, well: Well, plug: Span) -> Span? {
 
   if @flaw_at_bottom(well, plug.bottom) is not none {
     return well.part(plug.bottom - @seat, plug.bottom + @max_shift)
+  }
+
+  none
+}
+
+// Returns the nearest depth that the joint at the stage's top can move down to, and have a seat
+// that's all inside the stage.
+pub fn Placing.seat_joint(self, well: Well, stage: Span) -> Depth? {
+  var joint = stage.top
+  while joint <= min(stage.top + @max_shift, stage.bottom - @seat) {
+    decreases (stage.bottom - joint).units
+
+    flaw = well.flaws_in(Span { top: joint, bottom: joint + @seat }).last() else return joint
+    joint = flaw.bottom
   }
 
   none

@@ -72,3 +72,19 @@ test "a bridged gap can be a seat, and an unmeasured one can't" {
   expect usual.place(well_with([(955, 964, 0)]), zone) == span(950, 1150)
   expect usual.place(well_with([(955, 965, 0)]), zone) == span(934.5, 1150)
 }
+
+test "a joint needs sound wall only below it" {
+  expect usual.seat_joint(well_with([(900, 1000, 20)]), span(1000, 1400)) == 1000
+}
+
+test "a joint passes over sound wall that's shorter than the seat, as far as the limit" {
+  well = well_with([(1019, 1020, 20), (1039, 1100, 20)])
+  expect usual.seat_joint(well, span(1000, 1400)) == 1100
+  expect usual.seat_joint(well, span(999.99, 1400)) is none
+}
+
+test "a joint's seat has to be all inside its stage" {
+  well = well_with([(990, 1030, 20)])
+  expect usual.seat_joint(well, span(1000, 1050)) == 1030
+  expect usual.seat_joint(well, span(1000, 1049.99)) is none
+}

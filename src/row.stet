@@ -86,7 +86,7 @@ pub spec fn Job.is_right(self, well: Well, row: Row) -> Bool {
 
   match row.outcome {
     :planned(schedule) => {
-      [Stage { span, pumping }] = schedule.stages else return false
+      [Stage { span, pumping, is_unseated: false }] = schedule.stages else return false
       span == plug
         and schedule.sacks == pumping.sacks
         and pumping.is_right_for(well, plug, @pipe, @cement)

@@ -3,7 +3,12 @@
 
 part of row
 
-pub data Stage { span: Span, pumping: Pumping }
+pub data Stage {
+  span: Span,
+  pumping: Pumping,
+  // Whether its top is a joint that found no seat. If so, tag the cement before going on.
+  is_unseated: Bool,
+}
 
 // There's no total of water, since a crew might pump it in one go.
 pub data Schedule {
@@ -41,12 +46,17 @@ fn Job.next_stage(self, well: Well, rest: Span) -> Stage fails Refusal {
     fail :unmeasured([gap])
   }
 
-  var span = rest
+  var span = rest, is_unseated = false
   if rises_above(well, rest, @pipe, @cement, ceiling) {
     span.top = @highest_joint(well, rest) else fail :cannot_stage(rest.bottom)
+    if @placing.seat_joint(well, span) is some(joint) {
+      span.top = joint
+    } else {
+      is_unseated = true
+    }
   }
 
-  Stage { span, pumping: balance(well, span, @pipe, @cement) }
+  Stage { span, pumping: balance(well, span, @pipe, @cement), is_unseated }
 }
 
 // Returns the shallowest depth that cement may stand at, with the pipe's end at `bottom`.

@@ -39,7 +39,7 @@ pub fn refused(top: Depth, bottom: Depth, take reason: Refusal) -> Row {
 }
 
 fn planned(top: Depth, bottom: Depth, pumping: Pumping) -> Row {
-  stage = Stage { span: span(top, bottom), pumping }
+  stage = Stage { span: span(top, bottom), pumping, is_unseated: false }
   Row { plug: stage.span, outcome: :planned(Schedule { sacks: pumping.sacks, stages: [stage] }) }
 }
 

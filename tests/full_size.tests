@@ -201,7 +201,10 @@ fn Model.outcome(self, plug: Span) -> Outcome {
     top_up: nearest_barrels(left),
   }
 
-  :planned(Schedule { sacks: pumping.sacks, stages: [Stage { span: plug, pumping }] })
+  :planned(Schedule {
+    sacks: pumping.sacks,
+    stages: [Stage { span: plug, pumping, is_unseated: false }],
+  })
 }
 
 fn top_of_set_cement(outcome: Outcome) -> Feet? {

@@ -147,7 +147,10 @@ fn Model.outcome(self, plug: Span) -> Outcome {
     top_up: to_barrels(left, :half_up),
   }
 
-  :planned(Schedule { sacks: pumping.sacks, stages: [Stage { span: plug, pumping }] })
+  :planned(Schedule {
+    sacks: pumping.sacks,
+    stages: [Stage { span: plug, pumping, is_unseated: false }],
+  })
 }
 
 fn top_of_set_cement(outcome: Outcome) -> Feet? {

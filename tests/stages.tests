@@ -24,11 +24,12 @@ fn row_for(well: Well, zone: Span, max_column: Length?) -> Row {
 // The tops are with the pipe in, and then out.
 fn stage(part: Span, sacks: Int, slurry: Barrels, tops: (Depth, Depth), water: Barrels) -> Stage {
   pumping = Pumping { sacks, slurry, top_pipe_in: tops.0, top_pipe_out: tops.1, water, top_up: 0 }
-  Stage { span: part, pumping }
+  Stage { span: part, pumping, is_unseated: false }
 }
 
 fn joints(row: Row) -> List<Depth> { row.stages()[1..].map(upper => upper.span.bottom) }
 fn sacks_of(row: Row) -> List<Int> { row.stages().map(part => part.pumping.sacks) }
+fn marks(row: Row) -> List<Bool> { row.stages().map(part => part.is_unseated) }
 fn tops_of(part: Stage) -> (Depth, Depth) { (part.pumping.top_pipe_in, part.pumping.top_pipe_out) }
 
 test "a long plug is set in three stages" {
@@ -55,6 +56,18 @@ test "a joint leaves a seat's length of plug above it" {
   row = row_for(well_with([]), short_zone, 250.01)
   expect row.stages().map(part => (part.span, part.pumping.sacks, part.pumping.water))
     == [(span(1020, 1200), 62, 5.64), (span(1000, 1020), 7, 5.75)]
+}
+
+test "a joint moves down below a washout" {
+  row = row_for(well_with([(1450, 1520, 12)]), long_zone, 500)
+  expect joints(row) == [1520.50, 1137.59] and sacks_of(row) == [131, 164, 82]
+  expect marks(row) == [false, false, false]
+}
+
+test "a joint with no seat within reach stays, and the stage below it is marked" {
+  row = row_for(well_with([(1450, 1600, 12)]), long_zone, 500)
+  expect joints(row) == [1485.35, 1093.76] and sacks_of(row) == [195, 151, 67]
+  expect marks(row) == [true, false, false]
 }
 
 test "a last stage at the surface needs no water, and is topped up" {
