@@ -164,7 +164,7 @@ fn Model.stops_pipe(self, stretch: Stretch) -> Bool {
 }
 
 fn Model.outcome(self, plug: Span) -> Outcome {
-  Job { pipe, cement, placing, max_column: _ } = @job
+  (pipe, placing) = (@job.pipe, @job.placing)
   (top, bottom) = (plug.top.units, plug.bottom.units)
   gaps = @gaps(top, bottom)
   if not gaps.is_empty() { return :refused(:unmeasured(gaps)) }
@@ -182,29 +182,70 @@ fn Model.outcome(self, plug: Span) -> Outcome {
     return :refused(:no_seat(span(max(bottom - seat, 0), min(bottom + shift, @depth))))
   }
 
-  sack = i128(cement.sack_yield.units) * cubic_foot / 1000
-  wanted = @volume(top, bottom) * i128(100 + cement.excess_percent)
+  @staged(top, bottom)
+}
+
+fn Model.staged(self, top: Int, plug_bottom: Int) -> Outcome {
+  (seat, shift) = (@job.placing.seat.units, @job.placing.max_shift.units)
+  limit = @job.max_column?.units else Int.max_value()
+  var stages = List<Stage>(), bottom = plug_bottom
+  loop {
+    whole = @stage(top, bottom)
+    top_in = whole.pumping.top_pipe_in.units
+    met = @gaps(top_in, bottom).filter(gap => bottom - gap.bottom.units < limit)
+    if not met.is_empty() { return :refused(:unmeasured(met)) }
+
+    if bottom - top_in <= limit {
+      stages.push(whole)
+      return :planned(Schedule { sacks: stages.sum(stage => stage.pumping.sacks), stages })
+    }
+
+    joint = max(@top_of_longest_stage(bottom, limit), top + seat)
+    if bottom - joint < seat { return :refused(:cannot_stage(Feet.units(bottom))) }
+
+    // If the joint has to move, its nearest seat begins where some stretch ends.
+    seated = ([joint] + @between(joint, bottom).map(s => s.bottom)).first_where(at => {
+      at <= min(joint + shift, bottom - seat) and @between(at, at + seat).all(s => s.is_sound)
+    })
+
+    stages.push(@stage(seated else joint, bottom, is_unseated: seated is none))
+    bottom = seated else joint
+  }
+}
+
+// The library searches for this. Here it's worked backward, from the sacks that the column holds to
+// the hole that they're enough for.
+fn Model.top_of_longest_stage(self, bottom: Int, limit: Int) -> Int {
+  room = @volume(bottom - limit, bottom) - @steel() * i128(limit)
+  sacks = (room + thread - 1) / @sack()
+  filled = sacks * @sack() * 100 / i128(100 + @job.cement.excess_percent)
+  @pour(bottom, filled + 1, 0).0 + 1
+}
+
+fn Model.sack(self) -> i128 { i128(@job.cement.sack_yield.units) * cubic_foot / 1000 }
+
+fn Model.steel(self) -> i128 {
+  cylinder(@job.pipe.outside, 1) - cylinder(@job.pipe.inside, 1)
+}
+
+fn Model.stage(self, top: Int, bottom: Int, is_unseated: Bool = false) -> Stage {
+  sack = @sack()
+  wanted = @volume(top, bottom) * i128(100 + @job.cement.excess_percent)
   sacks = (wanted + 100 * sack - 1) / (100 * sack)
 
   // Slurry is counted in whole threads. That only shows in a hole that's as thin as a hair.
   slurry = sacks * sack / thread * thread
-  (top_in, left) = @pour(bottom, slurry, cylinder(pipe.outside, 1) - cylinder(pipe.inside, 1))
-  met = @gaps(top_in, bottom)
-  if not met.is_empty() { return :refused(:unmeasured(met)) }
-
+  (top_in, left) = @pour(bottom, slurry, @steel())
   pumping = Pumping {
     sacks: Int(sacks),
     slurry: nearest_barrels(slurry),
     top_pipe_in: Feet.units(top_in),
     top_pipe_out: Feet.units(@pour(bottom, slurry, 0).0),
-    water: barrels_down(cylinder(pipe.inside, top_in)),
+    water: barrels_down(cylinder(@job.pipe.inside, top_in)),
     top_up: nearest_barrels(left),
   }
 
-  :planned(Schedule {
-    sacks: pumping.sacks,
-    stages: [Stage { span: plug, pumping, is_unseated: false }],
-  })
+  Stage { span: span(top, bottom), pumping, is_unseated }
 }
 
 fn top_of_set_cement(outcome: Outcome) -> Feet? {
@@ -271,6 +312,10 @@ fn Case.compare(self) -> List<Row> {
     expect well.barrels_in(row.plug) == nearest_barrels(volume)
     expect F64(schedule.sacks) * F64(@job.cement.sack_yield)
       >= model.cubic_feet(row.plug) * (1.0 + F64(@job.cement.excess_percent) / 100.0)
+    for stage in schedule.stages {
+      expect F64(stage.pumping.sacks) * F64(@job.cement.sack_yield)
+        >= model.cubic_feet(stage.span) * (1.0 + F64(@job.cement.excess_percent) / 100.0)
+    }
   }
 
   rows
@@ -399,6 +444,37 @@ test "the real wells have damaged casing, and plugs that rest on an unsound bott
   expect [filled, unmeasured, collapsed, resting].all(count => count >= 5)
 }
 
+// Expects at least this many rows of each kind that a limit on the column adds.
+fn expect_every_kind_of_stage(rows: [Row], least: Int) {
+  staged = rows.filter(row => row.stages().size > 1)
+  expect staged.count(row => row.stages().size > 2) >= 10 * least
+  expect staged.count(row => row.stages().any(stage => stage.is_unseated)) >= least
+  expect staged.count(row => row.stages().any(stage => stage.pumping.top_up > 0)) >= least
+  for is_first_stage in [false, true] {
+    expect rows.count(row => {
+      row.outcome is :refused(:cannot_stage(depth)) and (depth == row.plug.bottom) == is_first_stage
+    }) >= least
+  }
+}
+
+fn staged_real_case(seed: u64) -> Case {
+  var case = real_case(seed), rng = random.new(~seed)
+  case.job.max_column = feet(edit rng, 20, 400)
+  case
+}
+
+test "a real well's stages agree with the model" (seed: u64) {
+  _ = staged_real_case(seed).compare()
+}
+
+test "the real wells have every kind of stage" {
+  var rows = List<Row>()
+  for seed in 0..150 { rows.append(staged_real_case(u64(seed)).compare()) }
+
+  expect_every_kind(rows, 5)
+  expect_every_kind_of_stage(rows, 5)
+}
+
 // The largest depth, diameter and yield that the library takes, in their smallest steps.
 const deepest = 100_000_00
 const widest = 200_000
@@ -493,4 +569,25 @@ test "the plans at the limits have every kind of outcome, and the largest number
   expect rows.any(row => row.outcome is :planned(_) and row.plug == span(0, 1))
   expect rows.any(row => row.stages().any(stage => stage.pumping.sacks > 200_000_000_000))
   expect rows.any(row => row.stages().any(stage => stage.pumping.water > 3_800_000))
+}
+
+// The seat keeps a plug to about 200 stages. hosts/c/tests.c has one with far more.
+fn staged_extreme_case(seed: u64) -> Case {
+  var case = extreme_case(seed), rng = random.new(~seed)
+  depth = case.hole.total_depth.units
+  case.job.placing.seat = max(case.job.placing.seat, Feet.units(depth / 200))
+  longest = if rng.chance(0.1) { deepest } else { max(depth >> rng.below(5), 1) }
+  case.job.max_column = Feet.units(extreme(edit rng, 1, longest))
+  case
+}
+
+test "stages at the limits agree with the model" (seed: u64) {
+  _ = staged_extreme_case(seed).compare()
+}
+
+test "the plans at the limits have every kind of stage" {
+  var rows = List<Row>()
+  for seed in 0..40_000 { rows.append(staged_extreme_case(u64(seed)).compare()) }
+
+  expect_every_kind_of_stage(rows, 5)
 }

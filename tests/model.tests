@@ -107,12 +107,9 @@ fn Model.stops_pipe(self, at: Int) -> Bool {
 
 fn Model.outcome(self, plug: Span) -> Outcome {
   (top, bottom) = (plug.top.units, plug.bottom.units)
-  var gaps = List<Span>(), volume = 0.0
+  var gaps = List<Span>()
   for cell in @cells[top..bottom] {
-    match cell {
-      :measured(diameter, _) => volume += cubic_feet_per_cell(diameter)
-      :missing(gap) => gaps.push_unique(gap)
-    }
+    if cell is :missing(gap) { gaps.push_unique(gap) }
   }
 
   if not gaps.is_empty() { return :refused(:unmeasured(gaps)) }
@@ -132,12 +129,52 @@ fn Model.outcome(self, plug: Span) -> Outcome {
     return :refused(:no_seat(span(max(bottom - seat, 0), min(bottom + shift, @cells.size))))
   }
 
+  @staged(top, bottom)
+}
+
+fn Model.staged(self, top: Int, plug_bottom: Int) -> Outcome {
+  (seat, shift) = (@job.placing.seat.units, @job.placing.max_shift.units)
+  limit = @job.max_column?.units else Int.max_value()
+  var stages = List<Stage>(), bottom = plug_bottom
+  loop {
+    whole = @stage(top, bottom)
+    if @cells[whole.pumping.top_pipe_in.units] is :missing(gap)
+        and bottom - gap.bottom.units < limit {
+      return :refused(:unmeasured([gap]))
+    }
+
+    if column(whole) <= limit {
+      stages.push(whole)
+      return :planned(Schedule { sacks: stages.sum(stage => stage.pumping.sacks), stages })
+    }
+
+    depths = List.filled_by(bottom - top, down => top + down)
+    highest = depths.first_where(at => at - top >= seat and column(@stage(at, bottom)) <= limit)
+    joint = highest else bottom
+    if bottom - joint < seat { return :refused(:cannot_stage(Feet.units(bottom))) }
+
+    seated = depths.first_where(at => {
+      joint <= at <= joint + shift and at + seat <= bottom and @is_sound(at, at + seat)
+    })
+
+    stages.push(@stage(seated else joint, bottom, is_unseated: seated is none))
+    bottom = seated else joint
+  }
+}
+
+fn column(stage: Stage) -> Int { (stage.span.bottom - stage.pumping.top_pipe_in).units }
+
+fn Model.stage(self, top: Int, bottom: Int, is_unseated: Bool = false) -> Stage {
+  var volume = 0.0
+  for cell in @cells[top..bottom] {
+    :measured(diameter, _) = cell else panic("it's measured")
+    volume += cubic_feet_per_cell(diameter)
+  }
+
   sack = F64(@job.cement.sack_yield)
   sacks = (volume * (1.0 + F64(@job.cement.excess_percent) / 100.0) / sack).ceil()
-  bore = cubic_feet_per_cell(pipe.inside)
-  (top_in, left) = @pour(bottom, sacks * sack, cubic_feet_per_cell(pipe.outside) - bore)
-  if @cells[top_in] is :missing(gap) { return :refused(:unmeasured([gap])) }
-
+  bore = cubic_feet_per_cell(@job.pipe.inside)
+  (top_in, left) = @pour(bottom, sacks * sack, cubic_feet_per_cell(@job.pipe.outside) - bore)
   pumping = Pumping {
     sacks: sacks.to_int() else panic("it's small"),
     slurry: to_barrels(sacks * sack, :half_up),
@@ -147,10 +184,7 @@ fn Model.outcome(self, plug: Span) -> Outcome {
     top_up: to_barrels(left, :half_up),
   }
 
-  :planned(Schedule {
-    sacks: pumping.sacks,
-    stages: [Stage { span: plug, pumping, is_unseated: false }],
-  })
+  Stage { span: span(top, bottom), pumping, is_unseated }
 }
 
 fn top_of_set_cement(outcome: Outcome) -> Feet? {
@@ -197,7 +231,7 @@ fn random_log(edit rng: random.Rng, hole: Hole) -> List<Reading> {
 }
 
 // Plans a random job both ways, and returns its rows.
-fn compare(seed: u64) -> List<Row> {
+fn compare(seed: u64, has_limit: Bool = false) -> List<Row> {
   var rng = random.new(seed)
   depth = 1 + rng.below(400)
   casing = Casing { shoe: Feet.units(1 + rng.below(depth)), inside: 110 }
@@ -208,7 +242,7 @@ fn compare(seed: u64) -> List<Row> {
     max_gap: Feet.units(4 + rng.below(20)),
   }
 
-  job = Job {
+  var job = Job {
     pipe: Pipe { outside: 40, inside: Inches(10 + rng.below(30)) },
     cement: Cement {
       sack_yield: CubicFeet.units(1 + rng.below(2000)),
@@ -226,6 +260,8 @@ fn compare(seed: u64) -> List<Row> {
     top = rng.below(depth)
     span(top, min(top + 1 + rng.below(25), depth))
   })
+
+  if has_limit { job.max_column = Feet.units(1 + rng.below(60)) }
 
   rows = plan(Well(hole, log), job, zones)
   readings = log.filter(r => r.diameter > 0)
@@ -246,4 +282,23 @@ test "the random jobs have every kind of outcome" {
   expect outcomes.count(outcome => outcome is :refused(:unmeasured(_))) >= 10
   expect outcomes.count(outcome => outcome is :refused(:too_tight(_))) >= 10
   expect outcomes.count(outcome => outcome is :refused(:no_seat(_))) >= 10
+}
+
+test "a plan with a limit on its columns agrees with the model" (seed: u64) {
+  _ = compare(seed, has_limit: true)
+}
+
+test "the random jobs with a limit have every kind of stage" {
+  var rows = List<Row>()
+  for seed in 0..1000 { rows.append(compare(u64(seed), has_limit: true)) }
+
+  staged = rows.filter(row => row.stages().size > 1)
+  expect staged.count(row => row.stages().size > 2) >= 100
+  expect staged.count(row => row.stages().any(stage => stage.is_unseated)) >= 10
+  expect staged.count(row => row.stages().any(stage => stage.pumping.top_up > 0)) >= 10
+  for is_first_stage in [false, true] {
+    expect rows.count(row => {
+      row.outcome is :refused(:cannot_stage(depth)) and (depth == row.plug.bottom) == is_first_stage
+    }) >= 10
+  }
 }
