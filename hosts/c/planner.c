@@ -33,6 +33,7 @@ static const plugs_Job job = {
   .pipe = {.outside = INCHES(2.875), .inside = INCHES(2.441)},
   .cement = {.sack_yield = CUBIC_FEET(1.15), .excess_percent = 10},
   .placing = {.margin = FEET(50), .seat = FEET(20), .max_shift = FEET(100)},
+  .max_column = {.is_some = true, .value = FEET(200)},
 };
 
 static const char *const zone_names[] = {"surface", "casing shoe", "brine", "gas", "oil"};
@@ -49,14 +50,33 @@ static void print_message(FILE *to, const char *lead, plugs_Text message) {
   plugs_drop_Text(&message);
 }
 
+static void print_span(plugs_Span span) { printf("%8.2f %8.2f", span.top / 100.0, span.bottom / 100.0); }
+
+static void print_pumping(const plugs_Pumping *p) {
+  printf(" %6lld %7.2f %8.2f %8.2f %6.2f %7.2f", (long long)p->sacks, p->slurry / 100.0,
+         p->top_pipe_in / 100.0, p->top_pipe_out / 100.0, p->water / 100.0, p->top_up / 100.0);
+}
+
+static void print_stages(const plugs_StageList *stages) {
+  for (size_t i = 0; i < stages->size; i++) {
+    const plugs_Stage *stage = &stages->data[i];
+    putchar('\n');
+    print_span(stage->span);
+    print_pumping(&stage->pumping);
+    printf("    stage %zu%s", i + 1, stage->is_unseated ? ", UNSEATED: tag it before going on" : "");
+  }
+}
+
+// A plug of several stages has a line for its total sacks, and then one for each stage.
 static void print_row(const plugs_Row *row) {
-  printf("%8.2f %8.2f", row->plug.top / 100.0, row->plug.bottom / 100.0);
-  if (row->outcome.kind == plugs_Outcome_planned) {
-    const plugs_Pumping *p = &row->outcome.planned.stages.data[0].pumping;
-    printf(" %6lld %7.2f %8.2f %8.2f %6.2f %7.2f", (long long)p->sacks, p->slurry / 100.0,
-           p->top_pipe_in / 100.0, p->top_pipe_out / 100.0, p->water / 100.0, p->top_up / 100.0);
-  } else {
+  const plugs_Schedule *schedule = row->outcome.kind == plugs_Outcome_planned ? &row->outcome.planned : NULL;
+  print_span(row->plug);
+  if (!schedule) {
     printf(" %-47s", " REFUSED");
+  } else if (schedule->stages.size == 1) {
+    print_pumping(&schedule->stages.data[0].pumping);
+  } else {
+    printf(" %6lld %-40s", (long long)schedule->sacks, "in all, set in stages");
   }
 
   const char *separator = "  ";
@@ -66,8 +86,10 @@ static void print_row(const plugs_Row *row) {
     separator = ", ";
   }
 
-  if (row->outcome.kind == plugs_Outcome_refused) {
+  if (!schedule) {
     print_message(stdout, "\n                   ", plugs_Refusal_message(&row->outcome.refused));
+  } else if (schedule->stages.size > 1) {
+    print_stages(&schedule->stages);
   }
   putchar('\n');
 }

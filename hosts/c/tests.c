@@ -24,6 +24,13 @@ static plugs_CasingOrNone cased_to(plugs_Decimal2 shoe, plugs_Decimal3 inside) {
   return (plugs_CasingOrNone){.is_some = true, .value = {.shoe = shoe, .inside = inside}};
 }
 
+static plugs_Job limited_to(plugs_Decimal2 max_column) {
+  plugs_Job job = usual_job;
+  job.max_column.is_some = true;
+  job.max_column.value = max_column;
+  return job;
+}
+
 static plugs_Well build(plugs_Hole hole, const plugs_Reading *readings, size_t count) {
   plugs_WellOrBadLog well = plugs_Well_new(&hole, (plugs_ReadingSlice){readings, count});
   EXPECT(well.kind == plugs_WellOrBadLog_ok);
@@ -82,13 +89,14 @@ static bool is_rejected(const plugs_Well *well, plugs_Job job, plugs_Span zone) 
 }
 
 static void test_numbers_out_of_range_are_rejected(const plugs_Well *well) {
-  plugs_Job jobs[] = {usual_job, usual_job, usual_job, usual_job, usual_job};
+  plugs_Job jobs[] = {usual_job, usual_job, usual_job, usual_job, usual_job, limited_to(0), limited_to(100000 * FOOT + 1)};
   jobs[0].pipe.inside = jobs[0].pipe.outside;
   jobs[1].cement.sack_yield = 0;
   jobs[2].cement.excess_percent = -1;
   jobs[3].placing.margin = -1;
   jobs[4].placing.seat = 0;
   for (size_t i = 0; i < sizeof jobs / sizeof *jobs; i++) EXPECT(is_rejected(well, jobs[i], usual_zone));
+  EXPECT(!is_rejected(well, limited_to(1), usual_zone) && !is_rejected(well, limited_to(100000 * FOOT), usual_zone));
   EXPECT(is_rejected(well, usual_job, (plugs_Span){.top = 200, .bottom = 100}));
   EXPECT(is_rejected(well, usual_job, (plugs_Span){.top = INT64_MIN, .bottom = INT64_MAX}));
 
@@ -138,6 +146,14 @@ static void test_the_largest_log(plugs_CasingOrNone casing) {
   rows = plan(&well, job, zones, ZONES);
   EXPECT(rows.size == 1 && rows.data[0].plug.top == 0 && rows.data[0].plug.bottom == DEPTH);
   EXPECT(rows.data[0].outcome.kind == plugs_Outcome_planned && rows.data[0].outcome.planned.sacks == 239982772181);
+  plugs_drop_RowList(&rows);
+
+  // A foot of this hole takes 190 sacks, which stand a little over a foot high.
+  job = limited_to(FOOT + 1);
+  job.placing.seat = FOOT;
+  rows = plan(&well, job, zones, ZONES);
+  EXPECT(rows.size == 1 && rows.data[0].outcome.kind == plugs_Outcome_planned);
+  EXPECT(rows.data[0].outcome.planned.stages.size == 100000 && rows.data[0].outcome.planned.sacks == 190 * 100000);
   plugs_drop_RowList(&rows);
   plugs_drop_Well(&well);
 }
