@@ -4,7 +4,7 @@
 must not panic
 
 import ./src/placing { no_seat_is_overlooked }
-import ./src/row { Job, Row }
+import ./src/row { Job, Row, Schedule }
 import ./src/units { Depth, Span }
 import ./src/well { Well }
 
@@ -117,6 +117,9 @@ fn merge(well: Well, job: Job, places: [Span]) -> List<Row> {
 
   // This is the plug that's still growing, and has no row yet.
   var plug = places.first() else return rows
+
+  // Its deep stages are kept, or a plug that grew by many zones would be staged in full for each.
+  var settled = Schedule {}
   for at, place in places {
     // A merge only makes the plug longer, so what was covered stays covered.
     invariant every done in places[..at] {
@@ -135,18 +138,20 @@ fn merge(well: Well, job: Job, places: [Span]) -> List<Row> {
 
     // A refusal lists its gaps, so a row is only worked out once no more places touch its plug.
     if place.bottom < plug.top {
-      row = job.row_for(well, clear_depth, plug)
+      row = job.row_for(well, clear_depth, plug, settled)
       if place.bottom < row.highest() {
         rows.push(row)
-        plug = place
+        (plug, settled) = (place, Schedule {})
         continue
       }
+
+      settled = job.settled_stages(row)
     }
 
     plug = Span { top: min(place.top, plug.top), bottom: plug.bottom }
   }
 
-  rows.push(job.row_for(well, clear_depth, plug))
+  rows.push(job.row_for(well, clear_depth, plug, settled))
   rows
 }
 

@@ -47,8 +47,14 @@ pub type Outcome = planned(Schedule) | refused(Refusal)
 pub data Row { plug: Span, outcome: Outcome }
 
 // `clear_depth` is how deep the pipe can be run. Finding it reads the whole log, so a plan does
-// that once.
-pub fn Job.row_for(self, well: Well, clear_depth: Depth, plug: Span) -> Row {
+// that once. `settled` has the stages that are known from a shorter plug with the same bottom.
+pub fn Job.row_for(
+  self,
+  well: Well,
+  clear_depth: Depth,
+  plug: Span,
+  take settled: Schedule = Schedule {},
+) -> Row {
   require plug.bottom <= well.total_depth
   proved require (plug.bottom <= clear_depth) == well.is_clear(@pipe.outside, plug.bottom)
   proved require plug.bottom <= clear_depth or well.is_first_tight_spot(@pipe.outside, clear_depth)
@@ -59,7 +65,7 @@ pub fn Job.row_for(self, well: Well, clear_depth: Depth, plug: Span) -> Row {
   if plug.bottom > clear_depth { return refuse(plug, :too_tight(clear_depth)) }
   if @placing.missing_seat(well, plug) is some(searched) { return refuse(plug, :no_seat(searched)) }
 
-  schedule = @schedule_for(well, plug) catch reason { return refuse(plug, reason) }
+  schedule = @finish(well, plug, settled) catch reason { return refuse(plug, reason) }
   Row { plug, outcome: :planned(schedule) }
 }
 

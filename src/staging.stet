@@ -13,26 +13,43 @@ pub data Stage {
 // There's no total of water, since a crew might pump it in one go.
 pub data Schedule {
   // The total for all the stages.
-  sacks: Int,
-  // Deepest first, which is the order that they're pumped in. There's always at least one.
-  stages: List<Stage>,
+  sacks: Int = 0,
+  // Deepest first, which is the order that they're pumped in. A row has at least one.
+  stages: List<Stage> = [],
 }
 
-// The plug has to be in measured hole that the pipe can reach.
-fn Job.schedule_for(self, well: Well, plug: Span) -> Schedule fails Refusal {
+// The plug has to be in measured hole that the pipe can reach. `schedule` has any of its first
+// stages that are already known.
+fn Job.finish(self, well: Well, plug: Span, take schedule: Schedule) -> Schedule fails Refusal {
   require plug.bottom <= well.total_depth
 
-  var stages = List<Stage>(), sacks = 0, bottom = plug.bottom
+  var bottom = schedule.stages.last()?.span.top else plug.bottom
   while bottom > plug.top {
     decreases bottom.units
 
     stage = @next_stage(well, Span { top: plug.top, bottom })
-    stages.push(stage)
-    sacks += stage.pumping.sacks
+    schedule.stages.push(stage)
+    schedule.sacks += stage.pumping.sacks
     bottom = stage.span.top
   }
 
-  Schedule { sacks, stages }
+  schedule
+}
+
+// Returns the stages that would come out the same, if the row's plug grew upward and was staged
+// afresh. Those are the ones whose longest column can't come within a seat of its top.
+pub fn Job.settled_stages(self, take row: Row) -> Schedule {
+  :planned(planned) = take row.outcome else return Schedule {}
+  var schedule = planned
+  while schedule.stages.last() is some(last)
+      and @ceiling(last.span.bottom) < row.plug.top + @placing.seat {
+    decreases schedule.stages.size
+
+    schedule.sacks -= last.pumping.sacks
+    _ = schedule.stages.pop()
+  }
+
+  schedule
 }
 
 // Returns the deepest stage of `rest`, which is all that's left of a plug.

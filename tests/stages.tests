@@ -101,6 +101,12 @@ test "a merged plug is staged afresh" {
   expect joints(row) == [1501.72, 1103.44, 699.29] and sacks_of(row) == [137, 137, 141, 18]
 }
 
+test "a joint that was held down by a plug's top isn't kept once that plug is merged" {
+  well = well_with([])
+  rows = plan(well, job_with(250.01), [short_zone, span(900, 949)])
+  expect rows == [row_for(well, span(900, 1150), 250.01)] and joints(rows[0])[0] < 1020
+}
+
 test "a gap that only one long stage would rise into doesn't refuse a staged plug" {
   well = well_with([(821, 839, 0)])
   expect row_for(well, long_zone, 500) == row_for(well_with([]), long_zone, 500)

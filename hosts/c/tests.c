@@ -162,15 +162,12 @@ enum { LONG_DEPTH = 100000 * FOOT, LONG_STEP = 20, LONG_READINGS = LONG_DEPTH / 
 
 // Plans a long log of even hole, and returns how many times longer that took than building its well.
 // A plan that reads the log once takes about as long, and one that reads it for each zone is far slower.
-static double planning_cost(plugs_Hole hole, plugs_Placing placing) {
+static double planning_cost(plugs_Hole hole, plugs_Job job) {
   static plugs_Reading readings[LONG_READINGS];
   for (int i = 0; i < LONG_READINGS; i++) readings[i] = (plugs_Reading){.depth = i * LONG_STEP, .diameter = 8500};
 
   plugs_Span zones[MANY_ZONES];
   for (int i = 0; i < MANY_ZONES; i++) zones[i] = (plugs_Span){.top = (100 * i + 45) * FOOT, .bottom = (100 * i + 55) * FOOT};
-
-  plugs_Job job = usual_job;
-  job.placing = placing;
 
   clock_t started = clock();
   plugs_Well well = build(hole, readings, LONG_READINGS);
@@ -200,13 +197,23 @@ static void test_no_job_reads_the_log_for_each_zone(void) {
   bool are_all_quick = true;
   for (size_t i = 0; i < sizeof logs / sizeof *logs; i++) {
     for (size_t j = 0; j < sizeof jobs / sizeof *jobs; j++) {
-      double cost = planning_cost(logs[i].hole, jobs[j].placing);
+      plugs_Job job = usual_job;
+      job.placing = jobs[j].placing;
+      double cost = planning_cost(logs[i].hole, job);
       if (cost < 10) continue;
       fprintf(stderr, "%s, with %s: planning took %.0f times as long as building\n", logs[i].name, jobs[j].name, cost);
       are_all_quick = false;
     }
   }
   EXPECT(are_all_quick);
+}
+
+// These plugs are 0.02 ft apart, so each is only merged once the spare cement below it is known.
+static void test_a_growing_plug_is_not_staged_in_full_for_each_zone(void) {
+  plugs_Job job = limited_to(200 * FOOT);
+  job.cement.excess_percent = 20;
+  job.placing.margin = 45 * FOOT - 1;
+  EXPECT(planning_cost((plugs_Hole){.total_depth = LONG_DEPTH, .washout_diameter = 12000, .max_gap = LONG_STEP}, job) < 10);
 }
 
 int main(void) {
@@ -220,4 +227,5 @@ int main(void) {
   test_the_largest_log(cased_to(50000 * FOOT, 200000));
   test_the_largest_log(cased_to(100000 * FOOT, 200000));
   test_no_job_reads_the_log_for_each_zone();
+  test_a_growing_plug_is_not_staged_in_full_for_each_zone();
 }
