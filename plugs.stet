@@ -4,8 +4,8 @@
 must not panic
 
 import ./src/placing { no_seat_is_overlooked }
-import ./src/row { Job, Row, Schedule }
-import ./src/units { Depth, Span }
+import ./src/row { Job, Row, Schedule, go_up_from }
+import ./src/units { Depth, Span, area, fits_in }
 import ./src/well { Well }
 
 // The zone at this index goes below the hole's total depth.
@@ -59,6 +59,50 @@ export fn plan(well: Well, job: Job, zones: [Span]) -> List<Row> fails BadZone {
   // Each row has the right cement and water for a seated plug in measured hole, or a true refusal.
   claim if succeeds {
     every row in result { job.is_right(well, row) }
+  }
+
+  // **The pipe never stands in a longer column than the limit.** With none, a plug is one stage.
+  claim if succeeds {
+    every row in result {
+      every stage in row.stages() {
+        if job.max_column is some(limit) {
+          stage.span.bottom - stage.pumping.top_pipe_in <= limit
+        } else {
+          stage.span == row.plug
+        }
+      }
+    }
+  }
+
+  // **The stages join** from the plug's bottom to its top.
+  claim if succeeds {
+    every row in result {
+      if row.outcome is :planned(schedule) {
+        go_up_from(row.plug.bottom, schedule.stages)
+          and schedule.stages.last()?.span.top == row.plug.top
+      }
+    }
+  }
+
+  // **No stage is short of cement, is pushed past balance, or enters an unmeasured stretch.**
+  claim if succeeds {
+    every row in result {
+      every stage in row.stages() {
+        (span, pumping) = (stage.span, stage.pumping)
+        job.cement.slurry_of(pumping.sacks) >= well.holds(span.top, span.bottom)
+          and fits_in(pumping.water.units, area(job.pipe.inside) * pumping.top_pipe_in.units)
+          and well.is_measured(Span { top: pumping.top_pipe_in, bottom: span.bottom })
+      }
+    }
+  }
+
+  // **The crew is told of every joint that has no seat,** and of no other.
+  claim if succeeds {
+    every row in result {
+      every stage in row.stages() {
+        stage.is_unseated == not job.placing.is_top_seated(well, stage.span.top)
+      }
+    }
   }
 
   // **No end in a washout or damaged casing,** whatever the job's settings are, except for a bottom
@@ -136,6 +180,8 @@ fn merge(well: Well, job: Job, places: [Span]) -> List<Row> {
     invariant every row in rows { is_made_of(row.plug, places) }
     invariant every row in rows { cannot_stop_sooner(well, job, row.plug, places) }
 
+    invariant plug.bottom <= well.total_depth and job.is_settled(well, plug, settled)
+
     // A refusal lists its gaps, so a row is only worked out once no more places touch its plug.
     if place.bottom < plug.top {
       row = job.row_for(well, clear_depth, plug, settled)
@@ -145,7 +191,7 @@ fn merge(well: Well, job: Job, places: [Span]) -> List<Row> {
         continue
       }
 
-      settled = job.settled_stages(row)
+      settled = job.settled_stages(well, row)
     }
 
     plug = Span { top: min(place.top, plug.top), bottom: plug.bottom }

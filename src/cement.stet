@@ -13,14 +13,27 @@ pub data Cement {
   excess_percent: Percent,
 }
 
+// The largest hole takes just under this many, with the least yield and the most excess.
+pub type Sacks = Int where 0 <= it <= 240_000_000_000
+
 // Whole sacks, and the slurry that they make.
-pub data Batch { sacks: Int, slurry: Volume }
+pub data Batch { sacks: Sacks, slurry: Volume }
 
 // Whether the sacks make at least the volume plus the excess. Both sides are cubic feet, with their
 // denominators multiplied out.
 pub spec fn Cement.is_enough(self, sacks: Int, volume: Int) -> Bool {
   sacks * @sack_yield.units * 100 * thread_denominator
     >= volume * (100 + @excess_percent) * 1000 * thread_numerator
+}
+
+pub spec fn Cement.sacks_for(self, volume: Int) -> Int {
+  claim if volume >= 0 {
+    @is_enough(result, volume) and not @is_enough(result - 1, volume)
+  }
+
+  sack = @sack_yield.units * 100 * thread_denominator
+  wanted = volume * (100 + @excess_percent) * 1000 * thread_numerator
+  (wanted + sack - 1) / sack
 }
 
 // The whole threads of slurry that the sacks make.
@@ -40,4 +53,16 @@ pub fn Cement.batch_for(self, volume: HoleVolume) -> Batch {
 
   sacks = wanted.div_round(sack, :ceiling) else never
   Batch { sacks: Int(sacks), slurry: Int(sacks * sack / thread) }
+}
+
+pub proof fn sacks_are_unique(cement: Cement, sacks: Int, volume: Int) {
+  require volume >= 0, cement.is_enough(sacks, volume), not cement.is_enough(sacks - 1, volume)
+  claim sacks == cement.sacks_for(volume)
+}
+
+pub proof fn more_hole_takes_more_slurry(cement: Cement, less: Int, more: Int) {
+  require 0 <= less <= more
+  claim cement.slurry_of(cement.sacks_for(less)) <= cement.slurry_of(cement.sacks_for(more))
+
+  prove cement.sacks_for(less) <= cement.sacks_for(more)
 }

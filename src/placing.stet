@@ -47,8 +47,15 @@ pub fn Placing.missing_seat(self, well: Well, plug: Span) -> Span? {
 // Returns the nearest depth that the joint at the stage's top can move down to, and have a seat
 // that's all inside the stage.
 pub fn Placing.seat_joint(self, well: Well, stage: Span) -> Depth? {
+  claim if result is some(found) { @can_seat_joint(well, stage, found) }
+  claim every other: Depth {
+    if @can_seat_joint(well, stage, other) { result is some(found) and found <= other }
+  }
+
   var joint = stage.top
   while joint <= min(stage.top + @max_shift, stage.bottom - @seat) {
+    invariant joint >= stage.top
+    invariant every depth: Depth { not (depth < joint and @can_seat_joint(well, stage, depth)) }
     decreases (stage.bottom - joint).units
 
     flaw = well.flaws_in(Span { top: joint, bottom: joint + @seat }).last() else return joint
@@ -158,6 +165,13 @@ pub spec fn Placing.is_top_seated(self, well: Well, top: Depth) -> Bool {
 
 spec fn Placing.is_bottom_seated(self, well: Well, bottom: Depth) -> Bool {
   bottom == well.total_depth or well.is_sound(bottom - @seat, bottom)
+}
+
+// Whether the joint at the stage's top may move to this depth, and would have a seat there.
+pub spec fn Placing.can_seat_joint(self, well: Well, stage: Span, depth: Depth) -> Bool {
+  stage.top <= depth <= stage.top + @max_shift
+    and depth + @seat <= stage.bottom
+    and well.is_sound(depth, depth + @seat)
 }
 
 // Whether `top` is the nearest seat within reach of `start`, or is `start` because there's none.

@@ -2,7 +2,7 @@
 // the cement down until it's level inside and outside the pipe. The level falls as the pipe is
 // pulled out.
 
-import ./cement { Cement }
+import ./cement { Cement, Sacks, more_hole_takes_more_slurry, sacks_are_unique }
 import ./units {
   Barrels, Depth, Diameter, Feet, Span, Volume, area, barrels, fits_in, is_nearest_to,
 }
@@ -13,7 +13,7 @@ pub data Pipe { outside: Diameter, inside: Diameter } where inside < outside
 // The tops are where all of the slurry stands, including the excess, if the hole is as it was
 // measured.
 pub data Pumping {
-  sacks: Int,
+  sacks: Sacks,
   slurry: Barrels,
   top_pipe_in: Depth,
   top_pipe_out: Depth,
@@ -48,10 +48,12 @@ pub fn balance(well: Well, plug: Span, pipe: Pipe, cement: Cement) -> Pumping {
 // quicker than finding where it stands.
 pub fn rises_above(well: Well, plug: Span, pipe: Pipe, cement: Cement, depth: Depth) -> Bool {
   require plug.bottom <= well.total_depth
+  claim result == would_rise_above(well, plug, pipe, cement, depth)
 
   if depth > plug.top { return true }
 
   batch = cement.batch_for(well.volume(plug.top, plug.bottom))
+  proof sacks_are_unique(cement, batch.sacks, well.holds(plug.top, plug.bottom))
   depth > 0 and batch.slurry > room(well, depth, plug.bottom, pipe.steel())
 }
 
@@ -106,6 +108,69 @@ spec fn is_level(well: Well, plug: Span, steel: Int, slurry: Int, top: Depth) ->
     and (top == plug.top or slurry > well.holds(top + 0.01, plug.bottom) - steel * (length - 1))
 }
 
+// Whether the slurry is too much for the hole below this depth, with the pipe in. It can't rise
+// above the surface.
+pub spec fn would_rise_above(
+  well: Well,
+  plug: Span,
+  pipe: Pipe,
+  cement: Cement,
+  depth: Depth,
+) -> Bool {
+  slurry = cement.slurry_of(cement.sacks_for(well.holds(plug.top, plug.bottom)))
+  steel = pipe.outside.units * pipe.outside.units - pipe.inside.units * pipe.inside.units
+  depth > plug.top
+    or (depth > 0 and slurry > well.holds(depth, plug.bottom) - steel * (plug.bottom - depth).units)
+}
+
+// So that's just a way to ask where the top of cement is, without finding it.
+pub proof fn rises_to_its_top(
+  pumping: Pumping,
+  well: Well,
+  plug: Span,
+  pipe: Pipe,
+  cement: Cement,
+  depth: Depth,
+) {
+  require plug.bottom <= well.total_depth, well.is_clear(pipe.outside, plug.bottom)
+  require pumping.is_right_for(well, plug, pipe, cement)
+  claim would_rise_above(well, plug, pipe, cement, depth) == (pumping.top_pipe_in < depth)
+
+  sacks_are_unique(cement, pumping.sacks, well.holds(plug.top, plug.bottom))
+  if depth <= pumping.top_pipe_in {
+    holds_the_steel(well, pipe, depth, pumping.top_pipe_in)
+  } else if depth <= plug.top {
+    holds_the_steel(well, pipe, pumping.top_pipe_in + 0.01, depth)
+  }
+}
+
+pub proof fn holds_the_steel(well: Well, pipe: Pipe, top: Depth, bottom: Depth) {
+  require top <= bottom <= well.total_depth, well.is_clear(pipe.outside, bottom)
+  claim well.holds(top, bottom) >= pipe.steel() * (bottom - top).units
+
+  holds_the_pipe(well, pipe.outside, top, bottom)
+}
+
+pub proof fn longer_plugs_rise_too(
+  well: Well,
+  plug: Span,
+  pipe: Pipe,
+  cement: Cement,
+  depth: Depth,
+  top: Depth,
+) {
+  require top <= plug.top, would_rise_above(well, plug, pipe, cement, depth)
+  claim would_rise_above(well, Span { top, bottom: plug.bottom }, pipe, cement, depth)
+
+  holds_more(well, top, plug.top, plug.bottom)
+  holds_more(well, plug.top, plug.bottom, plug.bottom)
+  more_hole_takes_more_slurry(
+    cement,
+    well.holds(plug.top, plug.bottom),
+    well.holds(top, plug.bottom),
+  )
+}
+
 // What a crew would check by eye: the cement reaches the plug's top, and doesn't rise as the pipe
 // comes out. No more is held back than was mixed, and none from a plug that's pushed by water.
 pub proof fn is_plausible(pumping: Pumping, well: Well, plug: Span, pipe: Pipe, cement: Cement) {
@@ -115,8 +180,13 @@ pub proof fn is_plausible(pumping: Pumping, well: Well, plug: Span, pipe: Pipe, 
   claim 0 <= pumping.top_up <= pumping.slurry
   claim pumping.water >= 0 and (pumping.water == 0 or pumping.top_up == 0)
 
+  // The pipe only takes up room. Without this step, the search can miss that.
+  prove pipe.steel() * (plug.bottom - pumping.top_pipe_in).units >= 0
+  prove pumping.top_pipe_in == 0
+    or cement.slurry_of(pumping.sacks) <= well.holds(pumping.top_pipe_in, plug.bottom)
+
   holds_more(well, pumping.top_pipe_out + 0.01, pumping.top_pipe_in, plug.bottom)
-  holds_the_pipe(well, pipe.outside, plug.bottom)
+  holds_the_pipe(well, pipe.outside, 0, plug.bottom)
   steel = pipe.outside.units * pipe.outside.units - pipe.inside.units * pipe.inside.units
   prove well.holds(0, plug.bottom) >= steel * plug.bottom.units
   holds_more(well, plug.top, plug.bottom, plug.bottom)

@@ -4,7 +4,10 @@ part staging
 
 import ./cement { Cement }
 import ./placing { Placing }
-import ./pumping { Pipe, Pumping, balance, rises_above }
+import ./pumping {
+  Pipe, Pumping, balance, holds_the_steel, longer_plugs_rise_too, rises_above, rises_to_its_top,
+  would_rise_above,
+}
 import ./units { Depth, Feet, Length, Span }
 import ./well { Well }
 
@@ -58,6 +61,7 @@ pub fn Job.row_for(
   require plug.bottom <= well.total_depth
   proved require (plug.bottom <= clear_depth) == well.is_clear(@pipe.outside, plug.bottom)
   proved require plug.bottom <= clear_depth or well.is_first_tight_spot(@pipe.outside, clear_depth)
+  proved require @is_start_of(well, plug, settled)
   claim result.plug == plug and @is_right(well, result)
 
   crossed = well.gaps_in(plug)
@@ -91,32 +95,14 @@ pub spec fn Job.is_right(self, well: Well, row: Row) -> Bool {
   is_seated = @placing.is_seated(well, plug)
 
   match row.outcome {
-    :planned(schedule) => {
-      [Stage { span, pumping, is_unseated: false }] = schedule.stages else return false
-      span == plug
-        and schedule.sacks == pumping.sacks
-        and pumping.is_right_for(well, plug, @pipe, @cement)
-        and well.is_measured(Span { top: pumping.top_pipe_in, bottom: plug.bottom })
-        and is_clear
-        and is_seated
-    }
+    :planned(schedule) =>
+      is_measured and is_clear and is_seated and @is_whole_of(well, plug, schedule)
     :refused(:unmeasured(gaps)) if not is_measured => well.are_gaps_in(gaps, plug)
     :refused(:too_tight(depth)) =>
       is_measured and depth < plug.bottom and well.is_first_tight_spot(@pipe.outside, depth)
     :refused(:no_seat(searched)) =>
       is_measured and is_clear and @placing.is_around_unseated_end(well, plug, searched)
-    :refused(:unmeasured(gaps)) =>
-      is_clear and is_seated and gaps.size == 1 and @first_rises_into(well, plug, gaps[0])
-    :refused(:cannot_stage(_)) => is_measured and is_clear and is_seated
+    :refused(reason) =>
+      is_measured and is_clear and is_seated and @stops_staging(well, plug, reason)
   }
-}
-
-// Whether the plug's cement would rise into this gap, through hole that's all measured.
-spec fn Job.first_rises_into(self, well: Well, plug: Span, gap: Span) -> Bool {
-  well.is_gap(gap)
-    and gap.bottom <= plug.top
-    and well.is_measured(Span { top: gap.bottom, bottom: plug.bottom })
-    and any pumping: Pumping {
-      pumping.is_right_for(well, plug, @pipe, @cement) and pumping.top_pipe_in < gap.bottom
-    }
 }

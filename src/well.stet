@@ -355,20 +355,31 @@ pub proof fn holds_more(well: Well, higher: Depth, lower: Depth, bottom: Depth) 
 }
 
 // Hole that a pipe can pass holds at least what the pipe displaces.
-pub proof fn holds_the_pipe(well: Well, pipe: Diameter, depth: Depth) {
-  require depth <= well.total_depth, well.is_clear(pipe, depth)
-  claim well.holds(0, depth) >= pipe.units * pipe.units * depth.units
+pub proof fn holds_the_pipe(well: Well, pipe: Diameter, top: Depth, bottom: Depth) {
+  require top <= bottom <= well.total_depth, well.is_clear(pipe, bottom)
+  claim well.holds(top, bottom) >= pipe.units * pipe.units * (bottom - top).units
 
   sections = well.sections
+  displaced = pipe.units * pipe.units
   prove every s in sections {
-    part_above(s, depth)
-      >= pipe.units * pipe.units * (min(depth, s.span.bottom).units - min(depth, s.span.top).units)
+    part_above(s, bottom) - part_above(s, top)
+      >= displaced
+        * (length_above(s.span.bottom, top, bottom) - length_above(s.span.top, top, bottom))
+  } by {
+    length = length_above(s.span.bottom, top, bottom) - length_above(s.span.top, top, bottom)
+    prove part_above(s, bottom) - part_above(s, top) == squared_diameter(s.wall) * length
+    prove length == 0 or squared_diameter(s.wall) >= displaced
   }
 
   prove every n in 1..=sections.size {
-    sections[..n].sum(s => part_above(s, depth))
-      >= pipe.units * pipe.units * min(depth, sections[n - 1].span.bottom).units
+    sections[..n].sum(s => part_above(s, bottom)) - sections[..n].sum(s => part_above(s, top))
+      >= displaced * length_above(sections[n - 1].span.bottom, top, bottom)
   }
+}
+
+// How much of the stretch from `top` to `bottom` lies above this depth.
+spec fn length_above(depth: Depth, top: Depth, bottom: Depth) -> Int {
+  max(0, min(depth.units, bottom.units) - top.units)
 }
 
 // The hole just above an unsound reading is either unmeasured, or is nearest to that reading.
