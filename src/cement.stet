@@ -63,6 +63,4 @@ pub proof fn sacks_are_unique(cement: Cement, sacks: Int, volume: Int) {
 pub proof fn more_hole_takes_more_slurry(cement: Cement, less: Int, more: Int) {
   require 0 <= less <= more
   claim cement.slurry_of(cement.sacks_for(less)) <= cement.slurry_of(cement.sacks_for(more))
-
-  prove cement.sacks_for(less) <= cement.sacks_for(more)
 }

@@ -54,7 +54,7 @@ pub fn Placing.seat_joint(self, well: Well, stage: Span) -> Depth? {
 
   var joint = stage.top
   while joint <= min(stage.top + @max_shift, stage.bottom - @seat) {
-    invariant joint >= stage.top
+    // This is why the first seat that's found is the nearest.
     invariant every depth: Depth { not (depth < joint and @can_seat_joint(well, stage, depth)) }
     decreases (stage.bottom - joint).units
 

@@ -162,7 +162,6 @@ pub proof fn longer_plugs_rise_too(
   require top <= plug.top, would_rise_above(well, plug, pipe, cement, depth)
   claim would_rise_above(well, Span { top, bottom: plug.bottom }, pipe, cement, depth)
 
-  holds_more(well, top, plug.top, plug.bottom)
   holds_more(well, plug.top, plug.bottom, plug.bottom)
   more_hole_takes_more_slurry(
     cement,
@@ -182,13 +181,7 @@ pub proof fn is_plausible(pumping: Pumping, well: Well, plug: Span, pipe: Pipe, 
 
   // The pipe only takes up room. Without this step, the search can miss that.
   prove pipe.steel() * (plug.bottom - pumping.top_pipe_in).units >= 0
-  prove pumping.top_pipe_in == 0
-    or cement.slurry_of(pumping.sacks) <= well.holds(pumping.top_pipe_in, plug.bottom)
 
   holds_more(well, pumping.top_pipe_out + 0.01, pumping.top_pipe_in, plug.bottom)
   holds_the_pipe(well, pipe.outside, 0, plug.bottom)
-  steel = pipe.outside.units * pipe.outside.units - pipe.inside.units * pipe.inside.units
-  prove well.holds(0, plug.bottom) >= steel * plug.bottom.units
-  holds_more(well, plug.top, plug.bottom, plug.bottom)
-  prove cement.slurry_of(pumping.sacks) >= 0
 }

@@ -56,7 +56,6 @@ pub fn Job.settled_stages(self, well: Well, take row: Row) -> Schedule {
     invariant @is_start_of(well, plug, schedule)
     decreases schedule.stages.size
 
-    proof total_fits(plug.bottom, schedule.stages)
     schedule.sacks -= last.pumping.sacks
     _ = schedule.stages.pop()
   }
@@ -310,6 +309,4 @@ proof fn total_fits(bottom: Depth, stages: [Stage]) {
   claim 0 <= stages.sum(stage => stage.pumping.sacks) <= Int.max_value()
 
   prove every i in 0..stages.size { stages[i].span.top.units < bottom.units - i }
-  prove stages.size <= bottom.units
-  prove stages.sum(stage => stage.pumping.sacks) <= 240_000_000_000 * stages.size
 }
