@@ -37,6 +37,9 @@ dist/c/plugs.h describes every field.
 
 - **Numbers are scaled integers.** Feet and barrels count hundredths, and inches and cubic feet count
   thousandths, so 8.5 in is 8500. Depths go to 100,000 ft and diameters to 200 in.
+- **A planned row has its total `sacks` and its `stages`,** deepest first. Each stage has its depths, what
+  to pump, and `is_unseated`, which tells the crew to tag it before going on. A plug is one stage unless the
+  job gives `max_column`, the longest column of cement that the pipe may stand in.
 - **Use the `plugs_try_` forms,** as the planner does. If a setting or a zone is out of its range, they
   return a status, where the plain forms abort.
 - **Free each result** with its `plugs_drop_` function. Threads can share a well.
@@ -50,11 +53,17 @@ dist/c/plugs.h describes every field.
      of diameter `inside`.
 2. A plug covers its zone plus `margin`. Each end then moves outward, by up to `max_shift`, until it
    stands in `seat` feet of unbroken sound rock or casing. Total depth is always a seat for a bottom.
-3. Plugs that overlap or touch are merged, and so is one that the cement of the plug below would reach.
-4. Sacks cover the plug's volume plus `excess_percent`, rounded up. The water leaves the cement level
+3. Plugs that overlap or touch are merged, and so is one that the set cement of the plug below would reach.
+   Only its last stage's spare cement stays in the hole. A merged plug is staged afresh.
+4. Stages go up from the plug's bottom, until all that's left is within `max_column`. Each joint is as
+   shallow as that limit allows, with `seat` feet of plug above it and of its stage below. It then moves
+   down, by up to `max_shift`, to `seat` feet of sound wall inside its stage. If there's none, it stays and
+   the stage is marked.
+5. A stage's sacks cover its volume plus `excess_percent`, rounded up. Its water leaves the cement level
    inside and outside the pipe, and is rounded down.
-5. A plug is refused if it or its cement crosses an unmeasured stretch, if the pipe can't reach its
-   bottom, or if an end has no seat.
+6. A plug is refused if it crosses an unmeasured stretch, if the pipe can't reach its bottom, or if an end
+   has no seat. It's also refused if, before some stage, the cement for all that's left would rise into an
+   unmeasured stretch that's less than `max_column` above that stage's bottom, or if step 4 has no joint.
 
 [NOTES.md](NOTES.md) has the choices that were made where the spec is silent.
 
@@ -65,6 +74,8 @@ dist/c/plugs.h describes every field.
   diameter is taken to be `inside`, even if both read up to 1 in wider.
 - **Two refused plugs aren't joined in order to seat them.** Zones on each side of a washout that's too long
   for `max_shift` are both refused. Passing them as one zone gives the joined plug.
+- **It doesn't search for stages that would avoid a refusal.** A plug just below an unmeasured stretch can be
+  refused with one `max_column`, and planned with a lower one.
 
 ## What's proved
 These hold for every input that's in range. They're about the hole as step 1 builds it from the log, and
@@ -89,19 +100,28 @@ they stop at the values that the library returns.
 - Plugs are merged only when they must be. If a row had stopped at the top of one of its deeper parts, it
   or its set cement would have met another zone's plug.
 - A planned plug's ends are seated. They're never in damaged casing or badly washed-out rock, even at the
-  surface, except for a bottom at total depth. The pipe fits through all the measured hole down to it.
+  surface, except for a bottom at total depth. The pipe fits through all the measured hole down to it, and
+  through any unmeasured casing as that was given.
+
+**Stages**
+- The pipe never stands in a longer column than `max_column`. Without it, a plug is one stage.
+- A plug's stages join from its bottom to its top, with no gap or overlap. Its sacks are their total.
+- Each joint is where step 4 puts it, in a merged plug too. A stage is marked exactly when its top lacks
+  `seat` feet of sound wall below it.
 
 **What's pumped**
-- A planned plug has the fewest whole sacks that fill it with the excess. Both cement tops are right to
+- Each stage has the fewest whole sacks that fill it with the excess. Both cement tops are right to
   0.01 ft, and the cement never rises as the pipe comes out.
 - Its water is what the pipe holds above the cement, rounded down to 0.01 barrel.
 - `slurry` is what the sacks make, and `top_up` is the part that doesn't fit in the hole with the pipe in,
   each to the nearest 0.01 barrel. `top_up` is never more than `slurry`, and is 0 if there's any water.
 
 **Refusals**
-- Neither a planned plug nor its cement crosses an unmeasured stretch. A plug that crosses any is refused,
-  and names them all, from the surface down. If only its cement does, it names the first that it meets.
-- A plug is refused only for a reason in step 5, and gives the first in the order that NOTES.md lists.
+- Neither a planned plug nor any stage's cement crosses an unmeasured stretch. A plug that crosses any is
+  refused, and names them all, from the surface down. If only its cement would, it names the first that it
+  meets.
+- A plug is refused only for a reason in step 6, and gives the first in the order that NOTES.md lists.
+- A plug that can't be staged names the bottom of the stage that has no joint.
 - A tight hole is named at the first depth that the pipe can't pass.
 - A refusal for no seat names the depths from the seat that an end lacks, out to as far as that end may
   move, and it has no seat anywhere in them. A bottom that can reach total depth is never refused for this.
@@ -121,8 +141,10 @@ The ranges of the settings and the zones, on each call from C.
 - That planning doesn't read a long log again for each zone, whether it's sound, washed out, damaged or
   full of gaps. An end's search still takes about one step for each `seat` feet that it has to move, so
   it's slow with a tiny `seat` and a huge `max_shift`.
+- That a plug isn't staged in full for each zone that's merged into it. The most stages that there can be
+  is ten million, which took a minute and 1 GB when it was run by hand.
 
-Two slow, plain models also check whole tables, on random wells. [tests/model.tests](tests/model.tests)
-looks at every 0.01 ft of a tiny one. [tests/full_size.tests](tests/full_size.tests) draws wells of up to
-20,000 ft with real bits and pipes, and others at the ends of each setting's range. No test uses a log
-from a real well.
+Two slow, plain models also check whole tables, on random wells, with and without `max_column`.
+[tests/model.tests](tests/model.tests) looks at every 0.01 ft of a tiny one.
+[tests/full_size.tests](tests/full_size.tests) draws wells of up to 20,000 ft with real bits and pipes,
+and others at the ends of each setting's range. No test uses a log from a real well.
