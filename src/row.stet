@@ -81,6 +81,9 @@ pub fn Row.highest(self) -> Depth { @stages().last()?.pumping.top_pipe_out else 
 
 // A refused row has none.
 pub fn Row.stages(self) -> [Stage] {
+  // The plan's claims about every stage go through this, so it mustn't leave one out.
+  claim if @outcome is :planned(schedule) { result == schedule.stages } else { result.is_empty() }
+
   if @outcome is :planned(schedule) { schedule.stages } else { [] }
 }
 
