@@ -17,6 +17,8 @@ None.
 9. A plug's stages join from its bottom to its top, with no gap or overlap, and each has the sacks to fill
    its own part.
 10. No stage's water pushes its cement past balance, and no stage's cement enters an unmeasured stretch.
+11. No planned stage has fewer sacks than my smallest batch.
+12. No stage has more sacks than it needs with the excess, except to make up that batch.
 
 ## Other rules
 - The casing and the open hole each have their own gaps, which include the stretches from their top to
@@ -54,9 +56,16 @@ None.
 - Before each stage, all that's left is taken as one. If that cement would rise into a gap whose bottom is
   less than the limit above the stage's bottom, the plug is refused.
 - A planned row gives its total sacks, but no total of water, which a crew might pump in one go.
-- Cement tops count all of the slurry, including the excess and the rest of the last sack.
+- A job may give a smallest batch, of 1 to 1,000 sacks, so 0 is out of range. A stage that has fewer, after
+  the excess and rounding up, is raised to exactly that, and gives how many sacks were added.
+- The whole batch is used. A stage's slurry, tops, water and top-up, and its row's total, count the excess,
+  the rest of the last sack and any added sacks.
+- Added sacks also count toward a stage's column, the gaps that it rises into and the plugs that it reaches.
+  So if the smallest batch alone would stand longer than the limit from a stage's bottom, the plug can't be
+  staged, and the refusal names that bottom.
 - Slurry that would overflow at the surface with the pipe in is given as `top_up`. It's part of the
-  sacks, and isn't in addition to them. It includes the excess, so some may be left once the hole is full.
+  sacks, and isn't in addition to them. It includes the excess and any added sacks, so some may be left once
+  the hole is full.
 - The water is for pushing only. It doesn't include mixing water, or the lines at the surface.
 
 ### Settled by the owner
@@ -72,6 +81,8 @@ None.
 - A plug crosses a stretch that only its cement rises into, even if that's only with the pipe in.
 - Plugs overlap if one's spare cement reaches the next, so they're merged. Only the last stage's counts, and
   a merged plug is staged afresh from its bottom.
+- The library doesn't search for other stages to avoid a refusal.
+- The crew circulates out a lower stage's spare cement, and the plan relies on that.
 - There's no spacer. The well is taken to be full of the same water that pushes the cement, so the cement
   balances when it's level inside and outside the pipe.
 - The units are feet, inches, barrels and cubic feet per sack. There's no metric form.
