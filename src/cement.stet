@@ -5,19 +5,22 @@ import ./units { HoleVolume, Volume, thread_numerator, thread_denominator }
 pub type CubicFeet = Decimal(3)
 pub type SackYield = CubicFeet where 0 < it <= 100
 pub type Percent = Int where 0 <= it <= 1000
+pub type MinBatch = Int where 1 <= it <= 1000
 
 pub data Cement {
   // The slurry that one sack makes, such as 1.15 for neat class G.
   sack_yield: SackYield,
   // How much to mix beyond the measured volume.
   excess_percent: Percent,
+  // The fewest sacks that may be mixed. A stage that needs fewer is given this many.
+  min_batch: MinBatch? = none,
 }
 
 // The largest hole takes just under this many, with the least yield and the most excess.
 pub type Sacks = Int where 0 <= it <= 240_000_000_000
 
-// Whole sacks, and the slurry that they make.
-pub data Batch { sacks: Sacks, slurry: Volume }
+// Whole sacks, how many of them only make up the smallest batch, and the slurry that they all make.
+pub data Batch { sacks: Sacks, added_sacks: Sacks, slurry: Volume }
 
 // Whether the sacks make at least the volume plus the excess. Both sides are cubic feet, with their
 // denominators multiplied out.
@@ -51,8 +54,9 @@ pub fn Cement.batch_for(self, volume: HoleVolume) -> Batch {
   sack = i128(@sack_yield.units) * thread_denominator
   wanted = i128(volume) * i128(100 + @excess_percent) * (thread / 100)
 
-  sacks = wanted.div_round(sack, :ceiling) else never
-  Batch { sacks: Int(sacks), slurry: Int(sacks * sack / thread) }
+  needed = Int(wanted.div_round(sack, :ceiling) else never)
+  sacks = if @min_batch is some(least) { max(needed, least) } else { needed }
+  Batch { sacks, added_sacks: sacks - needed, slurry: Int(i128(sacks) * sack / thread) }
 }
 
 pub proof fn sacks_are_unique(cement: Cement, sacks: Int, volume: Int) {

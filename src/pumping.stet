@@ -10,10 +10,12 @@ import ./well { Well, holds_more, holds_the_pipe }
 
 pub data Pipe { outside: Diameter, inside: Diameter } where inside < outside
 
-// The tops are where all of the slurry stands, including the excess, if the hole is as it was
-// measured.
+// The tops are where all of the slurry stands, including the excess and any added sacks, if the
+// hole is as it was measured.
 pub data Pumping {
   sacks: Sacks,
+  // How many of `sacks` were added to make up the cement's `min_batch`.
+  added_sacks: Sacks = 0,
   slurry: Barrels,
   top_pipe_in: Depth,
   top_pipe_out: Depth,
@@ -36,6 +38,7 @@ pub fn balance(well: Well, plug: Span, pipe: Pipe, cement: Cement) -> Pumping {
 
   Pumping {
     sacks: batch.sacks,
+    added_sacks: batch.added_sacks,
     slurry: barrels(batch.slurry, :half_up),
     top_pipe_in,
     top_pipe_out: level(well, plug, 0, batch.slurry),

@@ -28,7 +28,7 @@ pub type Refusal =
   // The depths in which one of the plug's ends found no seat.
   | no_seat(Span)
   // The bottom of a stage that can't keep within `max_column` and have a seat's length of plug on
-  // each side of its joint.
+  // each side of its joint. That includes one where `min_batch` alone would stand too long.
   | cannot_stage(Depth)
 
 Refusal is Shown {
