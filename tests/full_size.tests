@@ -214,10 +214,12 @@ fn Model.staged(self, top: Int, plug_bottom: Int) -> Outcome {
 }
 
 // The library searches for this. Here it's worked backward, from the sacks that the column holds to
-// the hole that they're enough for.
+// the hole that they're enough for. A column that can't hold the smallest batch fills no hole.
 fn Model.top_of_longest_stage(self, bottom: Int, limit: Int) -> Int {
   room = @volume(bottom - limit, bottom) - @steel() * i128(limit)
   sacks = (room + thread - 1) / @sack()
+  if @job.cement.min_batch is some(least) and sacks < least { return bottom }
+
   filled = sacks * @sack() * 100 / i128(100 + @job.cement.excess_percent)
   @pour(bottom, filled + 1, 0).0 + 1
 }
@@ -231,13 +233,16 @@ fn Model.steel(self) -> i128 {
 fn Model.stage(self, top: Int, bottom: Int, is_unseated: Bool = false) -> Stage {
   sack = @sack()
   wanted = @volume(top, bottom) * i128(100 + @job.cement.excess_percent)
-  sacks = (wanted + 100 * sack - 1) / (100 * sack)
+  needed = (wanted + 100 * sack - 1) / (100 * sack)
+  added = if @job.cement.min_batch is some(least) and needed < least { least - needed } else { 0 }
+  sacks = needed + added
 
   // Slurry is counted in whole threads. That only shows in a hole that's as thin as a hair.
   slurry = sacks * sack / thread * thread
   (top_in, left) = @pour(bottom, slurry, @steel())
   pumping = Pumping {
     sacks: Int(sacks),
+    added_sacks: Int(added),
     slurry: nearest_barrels(slurry),
     top_pipe_in: Feet.units(top_in),
     top_pipe_out: Feet.units(@pour(bottom, slurry, 0).0),
@@ -475,6 +480,47 @@ test "the real wells have every kind of stage" {
   expect_every_kind_of_stage(rows, 5)
 }
 
+// Expects at least this many of each thing that a smallest batch can do to a plan.
+fn expect_every_effect_of_a_batch(seeds: Int, case_for: fn(u64) -> Case, least: Int) {
+  var raised = 0, merged = 0, in_gap = 0, too_long = 0
+  for seed in 0..seeds {
+    var case = case_for(u64(seed))
+    rows = case.compare()
+    case.job.cement.min_batch = none
+    before = plan(Well(case.hole, case.log), case.job, case.zones)
+    if rows.size < before.size { merged += 1 }
+    for row in rows {
+      if not before.any(other => other.plug == row.plug and other.outcome is :planned(_)) {
+        continue
+      }
+
+      if row.stages().any(stage => stage.pumping.added_sacks > 0) { raised += 1 }
+      if row.outcome is :refused(:unmeasured(_)) { in_gap += 1 }
+      if row.outcome is :refused(:cannot_stage(_)) { too_long += 1 }
+    }
+  }
+
+  expect raised >= 10 * least
+  expect merged >= least
+  expect too_long >= least
+  expect in_gap >= least
+}
+
+fn batched_real_case(seed: u64) -> Case {
+  var rng = random.new(seed +% 1)
+  var case = if rng.chance(0.5) { staged_real_case(seed) } else { real_case(seed) }
+  case.job.cement.min_batch = rng.between(1, 300)
+  case
+}
+
+test "a real well's batches agree with the model" (seed: u64) {
+  _ = batched_real_case(seed).compare()
+}
+
+test "the real wells have every effect of a smallest batch" {
+  expect_every_effect_of_a_batch(300, batched_real_case, 5)
+}
+
 // The largest depth, diameter and yield that the library takes, in their smallest steps.
 const deepest = 100_000_00
 const widest = 200_000
@@ -590,4 +636,19 @@ test "the plans at the limits have every kind of stage" {
   for seed in 0..40_000 { rows.append(staged_extreme_case(u64(seed)).compare()) }
 
   expect_every_kind_of_stage(rows, 5)
+}
+
+fn batched_extreme_case(seed: u64) -> Case {
+  var rng = random.new(seed +% 1)
+  var case = if rng.chance(0.5) { staged_extreme_case(seed) } else { extreme_case(seed) }
+  case.job.cement.min_batch = extreme(edit rng, 1, 1000)
+  case
+}
+
+test "batches at the limits agree with the model" (seed: u64) {
+  _ = batched_extreme_case(seed).compare()
+}
+
+test "the plans at the limits have every effect of a smallest batch" {
+  expect_every_effect_of_a_batch(40_000, batched_extreme_case, 5)
 }

@@ -172,11 +172,18 @@ fn Model.stage(self, top: Int, bottom: Int, is_unseated: Bool = false) -> Stage 
   }
 
   sack = F64(@job.cement.sack_yield)
-  sacks = (volume * (1.0 + F64(@job.cement.excess_percent) / 100.0) / sack).ceil()
+  needed = (volume * (1.0 + F64(@job.cement.excess_percent) / 100.0) / sack).ceil()
+  var sacks = needed, added_sacks = 0
+  while @job.cement.min_batch is some(least) and sacks < F64(least) {
+    sacks += 1.0
+    added_sacks += 1
+  }
+
   bore = cubic_feet_per_cell(@job.pipe.inside)
   (top_in, left) = @pour(bottom, sacks * sack, cubic_feet_per_cell(@job.pipe.outside) - bore)
   pumping = Pumping {
     sacks: sacks.to_int() else panic("it's small"),
+    added_sacks,
     slurry: to_barrels(sacks * sack, :half_up),
     top_pipe_in: Feet.units(top_in),
     top_pipe_out: Feet.units(@pour(bottom, sacks * sack, 0.0).0),
@@ -231,7 +238,7 @@ fn random_log(edit rng: random.Rng, hole: Hole) -> List<Reading> {
 }
 
 // Plans a random job both ways, and returns its rows.
-fn compare(seed: u64, has_limit: Bool = false) -> List<Row> {
+fn compare(seed: u64, has_limit: Bool = false, has_min_batch: Bool = false) -> List<Row> {
   var rng = random.new(seed)
   depth = 1 + rng.below(400)
   casing = Casing { shoe: Feet.units(1 + rng.below(depth)), inside: 110 }
@@ -262,6 +269,7 @@ fn compare(seed: u64, has_limit: Bool = false) -> List<Row> {
   })
 
   if has_limit { job.max_column = Feet.units(1 + rng.below(60)) }
+  if has_min_batch { job.cement.min_batch = 1 + rng.below(30) }
 
   rows = plan(Well(hole, log), job, zones)
   readings = log.filter(r => r.diameter > 0)
@@ -301,4 +309,21 @@ test "the random jobs with a limit have every kind of stage" {
       row.outcome is :refused(:cannot_stage(depth)) and (depth == row.plug.bottom) == is_first_stage
     }) >= 10
   }
+}
+
+test "a plan with a smallest batch agrees with the model" (seed: u64, has_limit: Bool) {
+  _ = compare(seed, has_limit, has_min_batch: true)
+}
+
+test "the random jobs with a smallest batch raise every kind of stage" {
+  var rows = List<Row>()
+  for seed in 0..2000 {
+    rows.append(compare(u64(seed), has_limit: true, has_min_batch: true))
+  }
+
+  added = rows.map(row => row.stages().map(stage => stage.pumping.added_sacks))
+  expect added.count(stages => stages is [0]) >= 10
+  expect added.count(stages => stages is [only] and only > 0) >= 10
+  expect added.count(stages => stages is [first, _, ..] and first > 0) >= 10
+  expect added.count(stages => stages is [_, .., last] and last > 0) >= 10
 }
