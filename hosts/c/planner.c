@@ -31,7 +31,7 @@ static const plugs_Reading readings[] = {
 
 static const plugs_Job job = {
   .pipe = {.outside = INCHES(2.875), .inside = INCHES(2.441)},
-  .cement = {.sack_yield = CUBIC_FEET(1.15), .excess_percent = 10},
+  .cement = {.sack_yield = CUBIC_FEET(1.15), .excess_percent = 10, .min_batch = {.is_some = true, .value = 30}},
   .placing = {.margin = FEET(50), .seat = FEET(20), .max_shift = FEET(100)},
   .max_column = {.is_some = true, .value = FEET(200)},
 };
@@ -53,8 +53,8 @@ static void print_message(FILE *to, const char *lead, plugs_Text message) {
 static void print_span(plugs_Span span) { printf("%8.2f %8.2f", span.top / 100.0, span.bottom / 100.0); }
 
 static void print_pumping(const plugs_Pumping *p) {
-  printf(" %6lld %7.2f %8.2f %8.2f %6.2f %7.2f", (long long)p->sacks, p->slurry / 100.0,
-         p->top_pipe_in / 100.0, p->top_pipe_out / 100.0, p->water / 100.0, p->top_up / 100.0);
+  printf(" %6lld %6lld %7.2f %8.2f %8.2f %6.2f %7.2f", (long long)p->sacks, (long long)p->added_sacks,
+         p->slurry / 100.0, p->top_pipe_in / 100.0, p->top_pipe_out / 100.0, p->water / 100.0, p->top_up / 100.0);
 }
 
 static void print_stages(const plugs_StageList *stages) {
@@ -72,11 +72,11 @@ static void print_row(const plugs_Row *row) {
   const plugs_Schedule *schedule = row->outcome.kind == plugs_Outcome_planned ? &row->outcome.planned : NULL;
   print_span(row->plug);
   if (!schedule) {
-    printf(" %-47s", " REFUSED");
+    printf(" %-54s", " REFUSED");
   } else if (schedule->stages.size == 1) {
     print_pumping(&schedule->stages.data[0].pumping);
   } else {
-    printf(" %6lld %-40s", (long long)schedule->sacks, "in all, set in stages");
+    printf(" %6lld %-47s", (long long)schedule->sacks, "in all, set in stages");
   }
 
   const char *separator = "  ";
@@ -108,8 +108,8 @@ static bool print_plan(const plugs_Well *well) {
     return false;
   }
 
-  puts("     top   bottom  sacks  slurry  pipe in pipe out  water  top up  zones");
-  puts("      ft       ft            bbl       ft       ft    bbl     bbl");
+  puts("     top   bottom  sacks  added  slurry  pipe in pipe out  water  top up  zones");
+  puts("      ft       ft                   bbl       ft       ft    bbl     bbl");
   for (size_t i = 0; i < table.ok.size; i++) print_row(&table.ok.data[i]);
   plugs_drop_RowList(&table.ok);
   return true;

@@ -31,6 +31,13 @@ static plugs_Job limited_to(plugs_Decimal2 max_column) {
   return job;
 }
 
+static plugs_Job mixing_at_least(int64_t sacks) {
+  plugs_Job job = usual_job;
+  job.cement.min_batch.is_some = true;
+  job.cement.min_batch.value = sacks;
+  return job;
+}
+
 static plugs_Well build(plugs_Hole hole, const plugs_Reading *readings, size_t count) {
   plugs_WellOrBadLog well = plugs_Well_new(&hole, (plugs_ReadingSlice){readings, count});
   EXPECT(well.kind == plugs_WellOrBadLog_ok);
@@ -56,6 +63,7 @@ static void expect_usual_plan(const plugs_Well *well) {
   EXPECT(schedule.sacks == 69 && schedule.stages.size == 1);
   plugs_Pumping pumping = schedule.stages.data[0].pumping;
   EXPECT(pumping.sacks == 69 && pumping.top_pipe_in == 99199 && pumping.top_pipe_out == 99863 && pumping.water == 574);
+  EXPECT(pumping.added_sacks == 0);
   plugs_drop_RowList(&rows);
 }
 
@@ -104,6 +112,18 @@ static void test_numbers_out_of_range_are_rejected(const plugs_Well *well) {
   EXPECT(plugs_try_Well_new(NULL, &(plugs_Hole){0}, (plugs_ReadingSlice){usual_log, 4}, &unused) != plugs_RETURNED);
 
   expect_usual_plan(well);  // The well is still good.
+}
+
+static void test_the_smallest_batch_is_from_1_to_1000(const plugs_Well *well) {
+  const int64_t bad[] = {INT64_MIN, -1, 0, 1001, 65536 + 25, INT64_MAX};
+  for (size_t i = 0; i < sizeof bad / sizeof *bad; i++) EXPECT(is_rejected(well, mixing_at_least(bad[i]), usual_zone));
+  EXPECT(!is_rejected(well, mixing_at_least(1), usual_zone));
+
+  plugs_RowList rows = plan(well, mixing_at_least(1000), &usual_zone, 1);
+  EXPECT(rows.size == 1 && rows.data[0].outcome.kind == plugs_Outcome_planned);
+  plugs_Schedule schedule = rows.data[0].outcome.planned;
+  EXPECT(schedule.sacks == 1000 && schedule.stages.data[0].pumping.added_sacks == 1000 - 69);
+  plugs_drop_RowList(&rows);
 }
 
 static void *plan_repeatedly(void *well) {
@@ -221,6 +241,7 @@ int main(void) {
   test_failures_name_what_is_wrong(&well);
   test_an_empty_log_is_one_gap();
   test_numbers_out_of_range_are_rejected(&well);
+  test_the_smallest_batch_is_from_1_to_1000(&well);
   test_threads_can_share_a_well(&well);
   plugs_drop_Well(&well);
   test_the_largest_log((plugs_CasingOrNone){.is_some = false});
