@@ -96,6 +96,17 @@ export fn plan(well: Well, job: Job, zones: [Span]) -> List<Row> fails BadZone {
     }
   }
 
+  // **No stage is too small to mix,** and none has a sack to spare, unless it's the smallest batch.
+  claim if succeeds {
+    every row in result {
+      every stage in row.stages() {
+        (sacks, volume) = (stage.pumping.sacks, well.holds(stage.span.top, stage.span.bottom))
+        (if job.cement.min_batch is some(least) { sacks >= least })
+          and if job.cement.is_enough(sacks - 1, volume) { job.cement.min_batch == sacks }
+      }
+    }
+  }
+
   // **The crew is told of every joint that has no seat,** and of no other.
   claim if succeeds {
     every row in result {

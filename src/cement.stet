@@ -29,7 +29,20 @@ pub spec fn Cement.is_enough(self, sacks: Int, volume: Int) -> Bool {
     >= volume * (100 + @excess_percent) * 1000 * thread_numerator
 }
 
+// Whether the sacks are the fewest that are enough, plus any that it takes to make up the smallest
+// batch.
+pub spec fn Cement.is_right_count(self, sacks: Int, added: Int, volume: Int) -> Bool {
+  needed = sacks - added
+  @is_enough(needed, volume)
+    and not @is_enough(needed - 1, volume)
+    and if @min_batch is some(least) and needed < least { sacks == least } else { added == 0 }
+}
+
 pub spec fn Cement.sacks_for(self, volume: Int) -> Int {
+  if @min_batch is some(least) { max(@needed_for(volume), least) } else { @needed_for(volume) }
+}
+
+spec fn Cement.needed_for(self, volume: Int) -> Int {
   claim if volume >= 0 {
     @is_enough(result, volume) and not @is_enough(result - 1, volume)
   }
@@ -45,8 +58,9 @@ pub spec fn Cement.slurry_of(self, sacks: Int) -> Int {
 }
 
 pub fn Cement.batch_for(self, volume: HoleVolume) -> Batch {
-  // **Never short.** It's the fewest sacks that are enough.
-  claim @is_enough(result.sacks, volume) and not @is_enough(result.sacks - 1, volume)
+  // **Never short.** It's the fewest sacks that are enough, and that the mixer can mix.
+  claim @is_enough(result.sacks, volume)
+  claim @is_right_count(result.sacks, result.added_sacks, volume)
   claim result.slurry == @slurry_of(result.sacks) and result.slurry >= volume
 
   // These are in thousandths of a cubic foot, times thread_denominator.
@@ -59,8 +73,8 @@ pub fn Cement.batch_for(self, volume: HoleVolume) -> Batch {
   Batch { sacks, added_sacks: sacks - needed, slurry: Int(i128(sacks) * sack / thread) }
 }
 
-pub proof fn sacks_are_unique(cement: Cement, sacks: Int, volume: Int) {
-  require volume >= 0, cement.is_enough(sacks, volume), not cement.is_enough(sacks - 1, volume)
+pub proof fn sacks_are_unique(cement: Cement, sacks: Int, added: Int, volume: Int) {
+  require volume >= 0, cement.is_right_count(sacks, added, volume)
   claim sacks == cement.sacks_for(volume)
 }
 

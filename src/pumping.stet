@@ -56,7 +56,7 @@ pub fn rises_above(well: Well, plug: Span, pipe: Pipe, cement: Cement, depth: De
   if depth > plug.top { return true }
 
   batch = cement.batch_for(well.volume(plug.top, plug.bottom))
-  proof sacks_are_unique(cement, batch.sacks, well.holds(plug.top, plug.bottom))
+  proof sacks_are_unique(cement, batch.sacks, batch.added_sacks, well.holds(plug.top, plug.bottom))
   depth > 0 and batch.slurry > room(well, depth, plug.bottom, pipe.steel())
 }
 
@@ -93,7 +93,7 @@ pub spec fn Pumping.is_right_for(self, well: Well, plug: Span, pipe: Pipe, cemen
   overflow = slurry - (well.holds(0, plug.bottom) - steel * plug.bottom.units)
 
   cement.is_enough(@sacks, volume)
-    and not cement.is_enough(@sacks - 1, volume)
+    and cement.is_right_count(@sacks, @added_sacks, volume)
     and slurry >= volume
     and is_nearest_to(@slurry, slurry)
     and is_level(well, plug, steel, slurry, @top_pipe_in)
@@ -139,7 +139,7 @@ pub proof fn rises_to_its_top(
   require pumping.is_right_for(well, plug, pipe, cement)
   claim would_rise_above(well, plug, pipe, cement, depth) == (pumping.top_pipe_in < depth)
 
-  sacks_are_unique(cement, pumping.sacks, well.holds(plug.top, plug.bottom))
+  sacks_are_unique(cement, pumping.sacks, pumping.added_sacks, well.holds(plug.top, plug.bottom))
   if depth <= pumping.top_pipe_in {
     holds_the_steel(well, pipe, depth, pumping.top_pipe_in)
   } else if depth <= plug.top {
