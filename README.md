@@ -4,20 +4,21 @@ Plans the cement plugs that seal an abandoned well. It's a library for programs 
 log, the work pipe, the cement and the zones to cover, and it returns a table with a row for each plug:
 
 ```text
-     top   bottom  sacks  slurry  pipe in pipe out  water  top up  zones
-      ft       ft            bbl       ft       ft    bbl     bbl
- 1355.00  1730.00    209 in all, set in stages                     gas, oil
- 1555.31  1730.00     68   13.93  1532.05  1538.08   8.86    0.00    stage 1
- 1425.00  1555.31     62   12.70  1419.11  1420.31   8.21    0.00    stage 2
- 1355.00  1425.00     79   16.18  1336.05  1338.19   7.73    0.00    stage 3
-  830.00  1070.00  REFUSED                                         brine
+     top   bottom  sacks  added  slurry  pipe in pipe out  water  top up  zones
+      ft       ft                   bbl       ft       ft    bbl     bbl
+ 1355.00  1730.00    209 in all, set in stages                            gas, oil
+ 1555.31  1730.00     68      0   13.93  1532.05  1538.08   8.86    0.00    stage 1
+ 1425.00  1555.31     62      0   12.70  1419.11  1420.31   8.21    0.00    stage 2
+ 1355.00  1425.00     79      0   16.18  1336.05  1338.19   7.73    0.00    stage 3
+  830.00  1070.00  REFUSED                                                brine
                    the hole is unmeasured from 850.00 to 1000.00 ft
-  540.00   660.00     52   10.65   521.38   525.39   3.01    0.00  casing shoe
-    0.00    60.00     25    5.12     0.00     0.00   0.00    0.62  surface
+  540.00   660.00     52      0   10.65   521.38   525.39   3.01    0.00  casing shoe
+    0.00    60.00     30      5    6.14     0.00     0.00   0.00    1.64  surface
 ```
 
 That's the output of [hosts/c/planner.c](hosts/c/planner.c), a small caller to start from. "Pipe in" and
-"pipe out" are the top of the cement before and after the work pipe is pulled. To build and run it:
+"pipe out" are the top of the cement before and after the work pipe is pulled. "Added" is how many of the
+sacks only make up the mixer's smallest batch, which is 30 here. To build and run it:
 
 ```sh
 stet release plugs.stet --lib c -o dist/c
@@ -40,6 +41,9 @@ dist/c/plugs.h describes every field.
 - **A planned row has its total `sacks` and its `stages`,** deepest first. Each stage has its depths, what
   to pump, and `is_unseated`, which tells the crew to tag it before going on. A plug is one stage unless the
   job gives `max_column`, the longest column of cement that the pipe may stand in.
+- **A job may give its smallest batch,** as `cement.min_batch`, from 1 to 1,000 sacks. A stage that would have
+  fewer is raised to it, and its `added_sacks` says how many of its `sacks` were added. For no smallest
+  batch, leave `is_some` false, since a value of 0 is out of range.
 - **Use the `plugs_try_` forms,** as the planner does. If a setting or a zone is out of its range, they
   return a status, where the plain forms abort.
 - **Free each result** with its `plugs_drop_` function. Threads can share a well.
@@ -59,8 +63,9 @@ dist/c/plugs.h describes every field.
    shallow as that limit allows, with `seat` feet of plug above it and of its stage below. It then moves
    down, by up to `max_shift`, to `seat` feet of sound wall inside its stage. If there's none, it stays and
    the stage is marked.
-5. A stage's sacks cover its volume plus `excess_percent`, rounded up. Its water leaves the cement level
-   inside and outside the pipe, and is rounded down.
+5. A stage's sacks cover its volume plus `excess_percent`, rounded up. If that's fewer than `min_batch`, they're
+   raised to exactly that. The whole batch is used, so it counts in steps 3, 4 and 6. The water leaves the
+   cement level inside and outside the pipe, and is rounded down.
 6. A plug is refused if it crosses an unmeasured stretch, if the pipe can't reach its bottom, or if an end
    has no seat. It's also refused if, before some stage, the cement for all that's left would rise into an
    unmeasured stretch that's less than `max_column` above that stage's bottom, or if step 4 has no joint.
@@ -76,6 +81,11 @@ dist/c/plugs.h describes every field.
   for `max_shift` are both refused. Passing them as one zone gives the joined plug.
 - **It doesn't search for stages that would avoid a refusal.** A plug just below an unmeasured stretch can be
   refused with one `max_column`, and planned with a lower one.
+- **It relies on the crew to circulate out a lower stage's spare cement** before they pump the next stage. The
+  plan takes that cement to be gone, even where it stood in the depths of another plug.
+- **A smallest batch can merge or refuse a plug,** since its added sacks stand higher. They may reach the next
+  plug or an unmeasured stretch. If the batch alone would stand longer than `max_column`, the plug can't be
+  staged.
 
 ## What's proved
 These hold for every input that's in range. They're about the hole as step 1 builds it from the log, and
@@ -110,9 +120,11 @@ they stop at the values that the library returns.
   `seat` feet of sound wall below it.
 
 **What's pumped**
-- Each stage has the fewest whole sacks that fill it with the excess. Both cement tops are right to
-  0.01 ft, and the cement never rises as the pipe comes out.
-- Its water is what the pipe holds above the cement, rounded down to 0.01 barrel.
+- No stage has fewer sacks than `min_batch`. Each has the fewest whole sacks that fill it with the excess, or
+  exactly `min_batch` if that's more. `added_sacks` is the difference, and is 0 if it wasn't raised.
+- Both cement tops are right to 0.01 ft for all of a stage's sacks, and the cement never rises as the pipe
+  comes out.
+- A stage's water is what the pipe holds above the cement, rounded down to 0.01 barrel.
 - `slurry` is what the sacks make, and `top_up` is the part that doesn't fit in the hole with the pipe in,
   each to the nearest 0.01 barrel. `top_up` is never more than `slurry`, and is 0 if there's any water.
 
@@ -144,7 +156,7 @@ The ranges of the settings and the zones, on each call from C.
 - That a plug isn't staged in full for each zone that's merged into it. The most stages that there can be
   is ten million, which took a minute and 1 GB when it was run by hand.
 
-Two slow, plain models also check whole tables, on random wells, with and without `max_column`.
-[tests/model.tests](tests/model.tests) looks at every 0.01 ft of a tiny one.
+Two slow, plain models also check whole tables, on random wells, with and without `max_column` and
+`min_batch`. [tests/model.tests](tests/model.tests) looks at every 0.01 ft of a tiny one.
 [tests/full_size.tests](tests/full_size.tests) draws wells of up to 20,000 ft with real bits and pipes,
 and others at the ends of each setting's range. No test uses a log from a real well.
