@@ -55,8 +55,9 @@ dist/c/plugs.h describes every field.
    - Casing that reads more than 1 in wider or narrower than its `inside` is damaged. A longer gap with a
      damaged reading at either end is unmeasured. Any other, and casing with no readings, is sound casing
      of diameter `inside`.
-2. A plug covers its zone plus `margin`. Each end then moves outward, by up to `max_shift`, until it
-   stands in `seat` feet of unbroken sound rock or casing. Total depth is always a seat for a bottom.
+2. A plug covers its zone plus `margin`, or plus `seat` if that's longer. Each end then moves outward, by up
+   to `max_shift`, until it stands in `seat` feet of unbroken sound rock or casing. Total depth is always a
+   seat for a bottom.
 3. Plugs that overlap or touch are merged, and so is one that the set cement of the plug below would reach.
    Only its last stage's spare cement stays in the hole. A merged plug is staged afresh.
 4. Stages go up from the plug's bottom, until all that's left is within `max_column`. Each joint is as
@@ -76,7 +77,8 @@ dist/c/plugs.h describes every field.
 - **It can't tell a closed caliper or a change of casing size from damage.** Readings that shouldn't count
   have to be left out, or passed as zero.
 - **A sparse log doesn't show wear.** Between sound readings that are more than `max_gap` apart, the casing's
-  diameter is taken to be `inside`, even if both read up to 1 in wider.
+  diameter is taken to be `inside`, even if both read up to 1 in wider or narrower. If it's really wider, the
+  sacks can fall short. If it's narrower, the column is longer than planned, and the water goes past balance.
 - **Two refused plugs aren't joined in order to seat them.** Zones on each side of a washout that's too long
   for `max_shift` are both refused. Passing them as one zone gives the joined plug.
 - **It doesn't search for stages that would avoid a refusal.** A plug just below an unmeasured stretch can be
@@ -88,18 +90,21 @@ dist/c/plugs.h describes every field.
   staged.
 
 ## What's proved
-These hold for every input that's in range. They're about the hole as step 1 builds it from the log, and
-they stop at the values that the library returns.
+These hold for the values that the library returns, on every input that's in range. They take two things on
+trust, and [Limits](#limits) says more about both:
+- The real hole is as step 1 builds it, even where it assumes the casing's diameter.
+- The crew circulates out each lower stage's spare cement, so a plug's set cement ends at its last stage's top
+  with the pipe out.
 
 **The hole**
 - It's built as step 1 says, and each unmeasured stretch runs the whole way between two readings, or to
   an end of the casing or the open hole.
 - No plug is planned below a reading that's too tight for the pipe, whether it's in the casing, at the shoe
   or in the open hole.
-- No seat runs across a damaged or washed-out reading, though a bottom at total depth needs no sound wall.
-  The hole just above such a reading has its diameter, or else is unmeasured.
-- A log or a list of zones is only refused if something is wrong with it, and the error names the first
-  reading or zone that's wrong.
+- No seat runs across a damaged or washed-out reading, except for a bottom at total depth. The hole just
+  above such a reading has that reading's diameter, or else is unmeasured.
+- A log is only refused if its shoe is too deep or a reading is wrong, and the error names the first such
+  reading. Zones are only refused if one goes below total depth, and the error names the first.
 - `barrels_in` gives the volume of any measured span in the hole, to the nearest 0.01 barrel.
 
 **Where plugs go**
@@ -107,11 +112,12 @@ they stop at the values that the library returns.
 - No plug overlaps another, or the set cement of one below it.
 - Every row has a zone, and each of its ends is where step 2 puts an end for one of its zones. That's the
   nearest seat within reach, or where the search began if there's none.
-- Plugs are merged only when they must be. If a row had stopped at the top of one of its deeper parts, it
-  or its set cement would have met another zone's plug.
+- Plugs are merged only where the lower one, or its set cement, would meet the upper one. That includes an
+  upper one that would be refused.
 - A planned plug's ends are seated. They're never in damaged casing or badly washed-out rock, even at the
-  surface, except for a bottom at total depth. The pipe fits through all the measured hole down to it, and
-  through any unmeasured casing as that was given.
+  surface, except for a bottom at total depth.
+- The pipe fits through all the measured hole down to a planned plug's bottom. Unmeasured casing is taken to
+  have its `inside` diameter, and unmeasured open hole is taken to let the pipe through.
 
 **Stages**
 - The pipe never stands in a longer column than `max_column`. Without it, a plug is one stage.
@@ -130,18 +136,19 @@ they stop at the values that the library returns.
 
 **Refusals**
 - Neither a planned plug nor any stage's cement crosses an unmeasured stretch. A plug that crosses any is
-  refused, and names them all, from the surface down. If only its cement would, it names the first that it
-  meets.
+  refused, and names them all, from the surface down. If it's refused because its cement would rise into one,
+  it names the first that the cement meets.
 - A plug is refused only for a reason in step 6, and gives the first in the order that NOTES.md lists.
 - A plug that can't be staged names the bottom of the stage that has no joint.
 - A tight hole is named at the first depth that the pipe can't pass.
-- A refusal for no seat names the depths from the seat that an end lacks, out to as far as that end may
-  move, and it has no seat anywhere in them. A bottom that can reach total depth is never refused for this.
+- A refusal for no seat names all the depths that the end's seat could have been in, and there's no seat
+  anywhere in them. A bottom that can reach total depth is never refused for this.
 
 Building a well and planning always end, and nothing panics, unless memory runs out.
 
 ## What's checked at run time
-The ranges of the settings and the zones, on each call from C.
+The ranges of the settings and the zones, on each call from C. A zone is out of range if it's upside down, has
+no length, or is outside 0 to 100,000 ft. The status doesn't say which zone it was.
 
 ## What's only tested
 - The constants for pi, feet and barrels, which the proofs take as given. Tests compare them with
