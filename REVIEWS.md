@@ -39,3 +39,41 @@ Each of these follows the rules as written, but could hurt. The well and the job
    1,422.05 ft, inside the next row's plug of 1,300 to 1,430 ft. You've settled that the crew circulates it out.
 5. **An upside-down zone isn't named.** A zone of 1,510 to 1,500 ft, of no length, or above the surface gives only
    a status, and words such as "the host's value isn't a valid Span". One below total depth is named by its number.
+
+## 2027-01-08, of 7e61da4: no bug found
+A second look at the same code, where the review above didn't look. I called the released C library from
+callers that aren't committed. I had no real well's log either.
+
+- **`barrels_in`** gives a cone's known volume. For 785,000 spans of 26,000 random wells, it agrees with a
+  separate sum, or names the right gaps. Many spans ended within 0.01 ft of a gap, the shoe or total depth.
+- **Null and bad readings:** nulls at any depth change no table, and a bad reading among them is named by its
+  place in the caller's array.
+- **Changing one thing,** in 209,000 random jobs: a row is the same when its zones are planned alone or as one
+  zone. An uncased well's depths and sacks are the same with every diameter doubled and the yield quadrupled.
+  One zone's unstaged plug is the same with the largest `max_shift`, or a `max_column` equal to its column.
+- **Pumping the table's own figures,** for 613,000 stages: by the real pi, none is short or goes past balance.
+- **The C side:** results outlive their well and their thread, and a well outlives its readings. Junk in an
+  unset option is ignored, and an 80 KB stack is enough. Failing each of a heap's allocations in turn gives a
+  status, and Valgrind found no error or leak. The small caller rightly prints an unseated joint, a tight hole,
+  and a bad log, zone or setting.
+- **Speed with stages and batches:** of 2,016 mixes of settings and logs, on 300,000 readings with up to 3,000
+  zones, the slowest took 2.2 s.
+
+### For the owner to decide
+These follow the rules too, and use the same well and job.
+
+6. **In open hole, a closed caliper counts as sound rock, and the sacks fall short with no warning.** A caliper
+   is run in closed, so a raw log may begin this way. The zone is 1,900 to 1,950 ft, and the log reads 3.5 in from
+   1,900 ft down. The plug of 1,850 to 2,000 ft gets 24 sacks, where the real hole takes 52. They stop at
+   1,916.27 ft, which leaves the zone's top 16 ft open. README.md says to leave such readings out, but its "can't
+   tell a closed caliper from damage" only holds in casing. Should a hole give its bit size, to catch this?
+7. **A caliper at full reach also gives too few sacks.** The zone is 1,500 to 1,510 ft, and a 24 in washout from 1,480
+   to 1,530 ft reads 16 in, as far as the arms go. The plug gets 93 sacks, where the real hole takes 184. They
+   stop near 1,499 ft, in the washout and 49 ft below the plug's top. README.md doesn't name this limit. Should
+   readings at the tool's reach count as unmeasured?
+8. **Six inches of unlogged hole below the shoe refuse a cased well's bottom plug.** Total depth is 800.50 ft,
+   the log ends at the shoe, and the zone is 700 to 760 ft. The plug is refused as "unmeasured from 800.00 to
+   800.50 ft", though `max_gap` is 5 ft. NOTES.md gives that rule, but SPEC.md only refuses a long stretch.
+9. **One bad setting frees the well, if the caller uses one `plugs_Heap` for both.** After a batch of 1,001, a
+   good job gets `plugs_HEAP_LOST`. plugs_rt.h says so, but README.md doesn't. With a NULL heap, as in the small
+   caller, the well is kept.
