@@ -19,7 +19,11 @@ pub data Hole {
   // Readings that are further apart than this leave the hole between them unmeasured, unless both
   // are of sound casing.
   max_gap: Length,
-}
+  // What the caliper reads with its arms closed, and with them as far out as they go. A reading at
+  // or beyond either is off its scale.
+  closed_diameter: Diameter? = none,
+  full_reach: Diameter? = none,
+} where if closed_diameter is some(closed) and full_reach is some(reach) { closed < reach }
 
 // Each number is the index of the reading that's wrong.
 pub type BadLog = out_of_order(Size) | outside_hole(Size) | too_wide(Size) | casing_too_deep

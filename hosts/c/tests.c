@@ -24,6 +24,10 @@ static plugs_CasingOrNone cased_to(plugs_Decimal2 shoe, plugs_Decimal3 inside) {
   return (plugs_CasingOrNone){.is_some = true, .value = {.shoe = shoe, .inside = inside}};
 }
 
+static plugs_Decimal3OrNone given(plugs_Decimal3 diameter) {
+  return (plugs_Decimal3OrNone){.is_some = true, .value = diameter};
+}
+
 static plugs_Job limited_to(plugs_Decimal2 max_column) {
   plugs_Job job = usual_job;
   job.max_column.is_some = true;
@@ -124,6 +128,29 @@ static void test_the_smallest_batch_is_from_1_to_1000(const plugs_Well *well) {
   plugs_Schedule schedule = rows.data[0].outcome.planned;
   EXPECT(schedule.sacks == 1000 && schedule.stages.data[0].pumping.added_sacks == 1000 - 69);
   plugs_drop_RowList(&rows);
+}
+
+static bool is_in_range(plugs_Decimal3OrNone closed_diameter, plugs_Decimal3OrNone full_reach) {
+  plugs_Hole hole = usual_hole;
+  hole.closed_diameter = closed_diameter;
+  hole.full_reach = full_reach;
+  plugs_WellOrBadLog well;
+  if (plugs_try_Well_new(NULL, &hole, (plugs_ReadingSlice){usual_log, 4}, &well) != plugs_RETURNED) return false;
+  EXPECT(well.kind == plugs_WellOrBadLog_ok);
+  plugs_drop_Well(&well.ok);
+  return true;
+}
+
+static void test_the_calipers_limits_are_diameters_in_order(void) {
+  const plugs_Decimal3OrNone unset = {.is_some = false};
+  const int64_t bad[] = {INT64_MIN, -1, 0, 200001, INT64_MAX};
+  for (size_t i = 0; i < sizeof bad / sizeof *bad; i++) {
+    EXPECT(!is_in_range(given(bad[i]), unset) && !is_in_range(given(bad[i]), given(16000)));
+    EXPECT(!is_in_range(unset, given(bad[i])) && !is_in_range(given(3500), given(bad[i])));
+  }
+  EXPECT(!is_in_range(given(16000), given(16000)) && !is_in_range(given(16001), given(16000)));
+  EXPECT(is_in_range(given(15999), given(16000)) && is_in_range(given(1), given(200000)));
+  EXPECT(is_in_range(given(200000), unset) && is_in_range(unset, given(1)));
 }
 
 static void *plan_repeatedly(void *well) {
@@ -242,6 +269,7 @@ int main(void) {
   test_an_empty_log_is_one_gap();
   test_numbers_out_of_range_are_rejected(&well);
   test_the_smallest_batch_is_from_1_to_1000(&well);
+  test_the_calipers_limits_are_diameters_in_order();
   test_threads_can_share_a_well(&well);
   plugs_drop_Well(&well);
   test_the_largest_log((plugs_CasingOrNone){.is_some = false});
