@@ -83,3 +83,28 @@ test "a problem's message counts readings from 1" {
   expect BadLog.too_wide(4).message() == "reading 5 is wider than 200 in"
   expect BadLog.casing_too_deep.message() == "the casing's shoe is below the total depth"
 }
+
+const limited_hole = Hole { ..open_hole, closed_diameter: 3.5, full_reach: 16 }
+
+test "the hole is unmeasured between the readings on each side of those that are off the scale" {
+  expect sections(limited_hole, [(30, 9), (31, 16), (32, 0), (33, 3.5), (34, 9), (36, 15.999)]) == [
+    section(0, 30, :unmeasured),
+    section(30, 34, :unmeasured),
+    section(34, 35, :sound(9)),
+    section(35, 36, :unsound(15.999)),
+    section(36, 100, :unmeasured),
+  ]
+}
+
+test "casing whose readings are all off the scale is unmeasured, unlike casing that has none" {
+  // The reading is within 1 in of the casing's size, so it doesn't show damage.
+  hole = Hole { ..cased_hole, total_depth: 80, full_reach: 12 }
+  expect sections(hole, [(each(0, 40, 79.99), 12)]) == [section(0, 80, :unmeasured)]
+}
+
+test "a reading that's off the scale can still make a bad log" {
+  expect sections(limited_hole, [(10, 9), (10, 16)]) fails :out_of_order(1)
+  expect sections(limited_hole, [(10, 3.5), (9, 9)]) fails :out_of_order(1)
+  expect sections(limited_hole, [(100.01, 16)]) fails :outside_hole(0)
+  expect sections(limited_hole, [(10, 200.001)]) fails :too_wide(0)
+}

@@ -15,7 +15,12 @@ const job = Job { ..usual_job, cement: Cement { sack_yield: 1.18, excess_percent
 // Returns 2000 ft of hole that's cased to 800 ft, with a reading at every whole foot. Each change
 // gives a range of them another diameter, including both of its ends, or takes them away if
 // that's 0.
-pub fn well_with(changes: [(Int, Int, Inches)], inside: Diameter = 8.097) -> Well {
+pub fn well_with(
+  changes: [(Int, Int, Inches)],
+  inside: Diameter = 8.097,
+  closed_diameter: Diameter? = none,
+  full_reach: Diameter? = none,
+) -> Well {
   var readings = List.filled_by(2001, foot => {
     Reading { depth: Feet(foot), diameter: if foot < 800 { 8.097 } else { 7.875 } }
   })
@@ -25,7 +30,16 @@ pub fn well_with(changes: [(Int, Int, Inches)], inside: Diameter = 8.097) -> Wel
   }
 
   casing = Casing { shoe: 800, inside }
-  Well(Hole { total_depth: 2000, casing, washout_diameter: 11, max_gap: 5 }, readings)
+  hole = Hole {
+    total_depth: 2000,
+    casing,
+    washout_diameter: 11,
+    max_gap: 5,
+    closed_diameter,
+    full_reach,
+  }
+
+  Well(hole, readings)
 }
 
 fn row_for(well: Well, top: Depth, bottom: Depth, max_shift: Depth = 100) -> Row {
