@@ -268,13 +268,14 @@ spec fn Hole.is_true_on(self, side: Side, section: Section, readings: [Reading])
   span = section.span
   if span.bottom > @bottom_of(side) { return false }
 
-  if @is_long_gap(side, span, readings) or every r in readings { not @is_on(side, r) } {
+  if @is_unbridged(side, span, readings) or every r in readings { not @is_on(side, r) } {
     is_by_damage = any r in readings {
       @shows_damage(r) and (r.depth == span.top or r.depth == span.bottom)
     }
 
+    is_in_doubt = is_by_damage or @goes_off_scale(side, span, readings)
     return @is_whole_gap(side, span, readings)
-      and if side is :cased(casing) and not is_by_damage {
+      and if side is :cased(casing) and not is_in_doubt {
         section.wall == :sound(casing.inside)
       } else {
         section.wall is :unmeasured
@@ -285,7 +286,7 @@ spec fn Hole.is_true_on(self, side: Side, section: Section, readings: [Reading])
     @is_nearest(side, r, span, readings) and @is_as_read(section.wall, r)
   })
     and every gap: Span {
-      not (@is_long_gap(side, gap, readings) and gap.overlaps(span))
+      not (@is_unbridged(side, gap, readings) and gap.overlaps(span))
     }
 }
 
@@ -307,27 +308,35 @@ spec fn Hole.shows_damage(self, reading: Reading) -> Bool {
     and not casing.inside - 1 <= reading.diameter <= casing.inside + 1
 }
 
-// Whether the span is on this side, is too long to bridge, and has no reading between its ends.
-spec fn Hole.is_long_gap(self, side: Side, span: Span, readings: [Reading]) -> Bool {
+// Whether the span is on this side, has no reading on the scale between its ends, and either is too
+// long to bridge or has a reading that's off the scale.
+spec fn Hole.is_unbridged(self, side: Side, span: Span, readings: [Reading]) -> Bool {
   @top_of(side) <= span.top
     and span.bottom <= @bottom_of(side)
-    and span.bottom - span.top > @max_gap
+    and (span.bottom - span.top > @max_gap or @goes_off_scale(side, span, readings))
     and every r in readings {
-      r.diameter <= 0 or r.depth <= span.top or r.depth >= span.bottom
+      not @measures(side, r) or r.depth <= span.top or r.depth >= span.bottom
     }
 }
 
-// Whether each end of the span is at a reading, or at an end of its side.
+spec fn Hole.goes_off_scale(self, side: Side, span: Span, readings: [Reading]) -> Bool {
+  any r in readings {
+    @is_on(side, r) and @is_off_scale(r) and span.top <= r.depth <= span.bottom
+  }
+}
+
+// Whether each end of the span is at a reading on the scale, or at an end of its side.
 spec fn Hole.is_whole_gap(self, side: Side, span: Span, readings: [Reading]) -> Bool {
   (span.top == @top_of(side) or @has_reading_at(side, span.top, readings))
     and (span.bottom == @bottom_of(side) or @has_reading_at(side, span.bottom, readings))
 }
 
 spec fn Hole.has_reading_at(self, side: Side, depth: Depth, readings: [Reading]) -> Bool {
-  any r in readings { @is_on(side, r) and r.depth == depth }
+  any r in readings { @measures(side, r) and r.depth == depth }
 }
 
-// Whether no other reading on this side is nearer to any part of the span, to within 0.01 ft.
+// Whether the reading measures this side, and no other that does is nearer to any part of the span,
+// to within 0.01 ft.
 spec fn Hole.is_nearest(
   self,
   side: Side,
@@ -335,9 +344,9 @@ spec fn Hole.is_nearest(
   span: Span,
   readings: [Reading],
 ) -> Bool {
-  @is_on(side, reading) and every other in readings {
+  @measures(side, reading) and every other in readings {
     halfway = (other.depth.units + reading.depth.units) / 2
-    not @is_on(side, other)
+    not @measures(side, other)
       or other.depth == reading.depth
       or if other.depth < reading.depth {
         halfway <= span.top.units
@@ -345,6 +354,15 @@ spec fn Hole.is_nearest(
         halfway >= span.bottom.units
       }
   }
+}
+
+spec fn Hole.measures(self, side: Side, reading: Reading) -> Bool {
+  @is_on(side, reading) and not @is_off_scale(reading)
+}
+
+pub spec fn Hole.is_off_scale(self, reading: Reading) -> Bool {
+  (@closed_diameter is some(closed) and 0 < reading.diameter <= closed)
+    or (@full_reach is some(reach) and reading.diameter >= reach)
 }
 
 spec fn Hole.is_on(self, side: Side, reading: Reading) -> Bool {

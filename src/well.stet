@@ -59,6 +59,27 @@ export fn Well.new(hole: Hole, readings: [Reading]) -> Well fails BadLog {
     }
   }
 
+  // **Nothing is worked out from a reading that's off the scale.** Sacks, water and volumes are
+  // only given for measured hole. None of that touches such a reading, unless it's at the shoe, and
+  // none has its diameter from one.
+  claim if succeeds {
+    every reading in readings {
+      if hole.is_off_scale(reading) and hole.casing?.shoe != reading.depth {
+        result.is_unmeasured_around(reading.depth)
+      }
+    }
+  }
+
+  claim if succeeds {
+    every section in result.sections {
+      if section.wall is :sound(diameter) | :unsound(diameter) {
+        hole.casing?.inside == diameter or any reading in readings {
+          reading.diameter == diameter and not hole.is_off_scale(reading)
+        }
+      }
+    }
+  }
+
   sections = caliper.sections_of(hole, readings)
   var volumes_above = List<HoleVolume>(), volume = 0
   for index, section in sections {
@@ -308,6 +329,13 @@ spec fn Well.stops_wider_pipes_at(self, reading: Reading) -> Bool {
     every depth: Depth {
       if reading.depth < depth and @is_clear(pipe, depth) { pipe < reading.diameter }
     }
+  }
+}
+
+// Whether every stretch of the hole that touches this depth is unmeasured, however short it is.
+spec fn Well.is_unmeasured_around(self, depth: Feet) -> Bool {
+  every span: Span {
+    if span.top <= depth <= span.bottom <= @total_depth { not @is_measured(span) }
   }
 }
 
