@@ -8,7 +8,7 @@ None.
 2. No two plugs overlap.
 3. I'm never short of cement: sacks are whole, round up, and fill the hole as it was measured, inside the
    casing or below it.
-4. I'm never given a plug that crosses a long unmeasured stretch, and a refusal names those depths.
+4. I'm never given a plug that crosses an unmeasured stretch, and a refusal names those depths.
 5. A plug's ends never stand in damaged casing or badly washed-out rock, except for a bottom that rests at
    total depth.
 6. The water never pushes the cement past its balance, where it would wash into the plug.
@@ -19,12 +19,18 @@ None.
 10. No stage's water pushes its cement past balance, and no stage's cement enters an unmeasured stretch.
 11. No planned stage has fewer sacks than my smallest batch.
 12. No stage has more sacks than it needs with the excess, except to make up that batch.
+13. Once I give the caliper's limits, no sacks, water or volume are worked out from a reading that's off its
+    scale.
 
 ## Other rules
 - The casing and the open hole each have their own gaps, which include the stretches from their top to
   their first reading, and from their last reading to their bottom. A short one of those takes the diameter
   of its one reading. Open hole with no reading at all is unmeasured, however short it is.
-- Two unmeasured stretches that meet at the shoe are named as two.
+- Two unmeasured stretches that meet at the shoe, or at one reading on the scale, are named as two.
+- The hole around a reading that's off the scale is unmeasured, however short that stretch is, in casing too.
+  It runs between the nearest readings on the scale on that side of the shoe, or else to that side's end.
+- Such a reading still stops a pipe that's no narrower, and is named at its own depth. It can still make a bad
+  log, so one over 200 in does, whatever the full reach is.
 - The point halfway between two readings is rounded toward the surface, to 0.01 ft.
 - There's one string of casing at most, which starts at the surface.
 - A tight reading exactly at the shoe is named at its own depth.

@@ -20,7 +20,7 @@ pub data Hole {
   // are of sound casing.
   max_gap: Length,
   // What the caliper reads with its arms closed, and with them as far out as they go. A reading at
-  // or beyond either is off its scale.
+  // or beyond either is off its scale, and leaves the hole around it unmeasured.
   closed_diameter: Diameter? = none,
   full_reach: Diameter? = none,
 } where if closed_diameter is some(closed) and full_reach is some(reach) { closed < reach }
@@ -70,21 +70,33 @@ fn Hole.add_side(self, edit sections: List<Section>, side: Side, readings: [Read
 
   (start, end): (Depth, Depth) = if side is :open { (@shoe(), @total_depth) } else { (0, @shoe()) }
 
-  // The sections so far end at `top`, where the caliper found `above`.
+  // The sections so far end at `top`, and `above` is what the caliper found there. It's unmeasured
+  // if the caliper has since gone off its scale.
   var top = start, above: Wall? = none
   for index, reading in readings {
     invariant run_down_to(sections, top) and start <= top <= end
     invariant every section in sections { @is_true(section, readings) }
-    invariant every done in readings[..index] { not @is_on(side, done) or done.depth <= top }
-    invariant if above is some(wall) {
-      any done in readings[..index] {
-        @is_on(side, done) and done.depth == top and @is_as_read(wall, done)
-      }
+    invariant every done in readings[..index] { not @measures(side, done) or done.depth <= top }
+    invariant if above is some(:unmeasured) {
+      (top == start
+          or any done in readings[..index] { @measures(side, done) and done.depth == top })
+        and any done in readings[..index] {
+          @is_on(side, done) and @is_off_scale(done) and done.depth >= top
+        }
+    } else if above is some(wall) {
+      (any done in readings[..index] {
+        @measures(side, done) and done.depth == top and @is_as_read(wall, done)
+      }) and every done in readings[..index] { not @is_on(side, done) or done.depth <= top }
     } else {
       top == start and every done in readings[..index] { not @is_on(side, done) }
     }
 
     if not @counts(side, reading) { continue }
+
+    if not @is_on_scale(reading.diameter) {
+      above = :unmeasured
+      continue
+    }
 
     wall = @wall(side, reading.diameter)
     @bridge(edit sections, side, top, reading.depth, above else wall, wall)
@@ -146,6 +158,13 @@ fn Hole.counts(self, side: Side, reading: Reading) -> Bool {
   }
 }
 
+// At either end of its scale, a caliper reads the same however wide the hole is.
+fn Hole.is_on_scale(self, diameter: Diameter) -> Bool {
+  if @closed_diameter is some(closed) and diameter <= closed { return false }
+  if @full_reach is some(reach) and diameter >= reach { return false }
+  true
+}
+
 // Casing is damaged where it reads further than this from its inside diameter.
 const casing_tolerance: Inches = 1
 
@@ -164,8 +183,8 @@ fn Side.unlogged_wall(self) -> Wall {
   if self is :cased(casing) { :sound(casing.inside) } else { :unmeasured }
 }
 
-// Adds the hole between two readings. Each stands for the half that's nearer to it, which gives the
-// same volume as the trapezoid rule.
+// Adds the hole between two readings on the scale. Each stands for the half that's nearer to it,
+// which gives the same volume as the trapezoid rule.
 fn Hole.bridge(
   self,
   edit sections: List<Section>,
@@ -177,7 +196,7 @@ fn Hole.bridge(
 ) {
   require top <= bottom
 
-  if bottom - top > @max_gap {
+  if above is :unmeasured or bottom - top > @max_gap {
     // Nobody knows how far damage runs into a long gap.
     wall: Wall = if above is :sound(_) and below is :sound(_) {
       side.unlogged_wall()
@@ -382,4 +401,21 @@ spec fn Hole.top_of(self, side: Side) -> Depth {
 
 spec fn Hole.bottom_of(self, side: Side) -> Depth {
   if side is :cased(casing) { casing.shoe } else { @total_depth }
+}
+
+// A section that touches such a reading would overlap the 0.01 ft beside it, which isn't bridged.
+pub proof fn off_scale_is_unmeasured(
+  hole: Hole,
+  section: Section,
+  readings: [Reading],
+  reading: Reading,
+) {
+  require hole.is_true(section, readings), readings.has(reading)
+  require hole.is_off_scale(reading), hole.casing?.shoe != reading.depth
+  require section.span.top <= reading.depth <= section.span.bottom
+  claim section.wall is :unmeasured
+
+  top = min(reading.depth, section.span.bottom - 0.01)
+  beside = Span { top, bottom: top + 0.01 }
+  prove hole.is_unbridged(hole.side_below(section.span.top), beside, readings)
 }

@@ -20,7 +20,7 @@ pub data Job {
 }
 
 pub type Refusal =
-  // The long unmeasured stretches that the plug crosses, or else the one that its cement rises
+  // The unmeasured stretches that the plug crosses, or else the one that its cement rises
   // into.
   | unmeasured(List<Span>)
   // The depth at which the hole is first no wider than the work pipe.

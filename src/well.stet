@@ -1,7 +1,8 @@
 // A well's shape, with a running volume from the surface down.
 
 import ./caliper {
-  BadLog, Casing, Hole, Narrowing, Reading, Section, Wall, are_narrowings, run_down_to,
+  BadLog, Casing, Hole, Narrowing, Reading, Section, Wall, are_narrowings, off_scale_is_unmeasured,
+  run_down_to,
 }
 import ./units {
   Barrels, Depth, Diameter, Feet, HoleVolume, Length, Span, area, barrels, is_nearest_to,
@@ -114,10 +115,18 @@ export fn Well.new(hole: Hole, readings: [Reading]) -> Well fails BadLog {
     unsound_wall_is_kept(well, hole, readings, reading)
   }
 
+  prove every reading in readings {
+    if hole.is_off_scale(reading) and hole.casing?.shoe != reading.depth {
+      well.is_unmeasured_around(reading.depth)
+    }
+  } by {
+    off_scale_is_kept(well, hole, readings, reading)
+  }
+
   well
 }
 
-// Each span in `unmeasured` is a whole stretch that the log misses.
+// Each span in `unmeasured` is a whole stretch that the log doesn't measure.
 pub type NoVolume = below_bottom | unmeasured(List<Span>)
 
 // Returns what the empty hole holds between two depths, to the nearest 0.01 barrel.
@@ -422,8 +431,25 @@ proof fn unsound_wall_is_kept(well: Well, hole: Hole, readings: [Reading], readi
     section = well.sections[well.sections.partition_point(s => s.span.bottom < reading.depth)]
     prove section.span.top < reading.depth <= section.span.bottom
 
+    if hole.is_off_scale(reading) { off_scale_is_unmeasured(hole, section, readings, reading) }
+
     // Any seat across the reading would have to include this section.
     prove section.wall is not :sound(_)
+  }
+}
+
+// Any stretch that touches the reading overlaps the section just above it, or the one just below.
+proof fn off_scale_is_kept(well: Well, hole: Hole, readings: [Reading], reading: Reading) {
+  require hole.is_good_log(readings), readings.has(reading)
+  require hole.is_described_by(well.sections, readings)
+  require hole.is_off_scale(reading), hole.casing?.shoe != reading.depth
+  claim well.is_unmeasured_around(reading.depth)
+
+  above = well.sections[well.sections.partition_point(s => s.span.bottom < reading.depth)]
+  off_scale_is_unmeasured(hole, above, readings, reading)
+  if reading.depth < well.total_depth {
+    below = well.sections[well.sections.partition_point(s => s.span.bottom <= reading.depth)]
+    off_scale_is_unmeasured(hole, below, readings, reading)
   }
 }
 
