@@ -46,7 +46,7 @@ fn nearest_barrels(volume: i128) -> Barrels { barrels_down(volume + barrel / 200
 fn Case.model(self) -> Model {
   (shoe, depth) = (@hole.casing?.shoe.units else 0, @hole.total_depth.units)
   readings = @log.filter(r => r.diameter > 0)
-  rock = readings.filter(r => @hole.casing is none or r.depth.units > shoe)
+  (rock, is_lost) = @on_scale(readings.filter(r => @hole.casing is none or r.depth.units > shoe))
   var stretches = List<Stretch>()
   if @hole.casing is some(casing) {
     stretches = @cased_stretches(casing, readings.filter(r => r.depth.units < shoe))
@@ -55,7 +55,7 @@ fn Case.model(self) -> Model {
   for at in 0..=rock.size {
     top = rock.get(at - 1)?.depth.units else shoe
     bottom = rock.get(at)?.depth.units else depth
-    if rock.is_empty() or bottom - top > @hole.max_gap.units {
+    if rock.is_empty() or is_lost[at] or bottom - top > @hole.max_gap.units {
       stretches.push(Stretch { top, bottom })
     } else {
       stretches.push(@measured(top, (top + bottom) / 2, rock[max(at - 1, 0)].diameter))
@@ -72,13 +72,40 @@ fn Case.model(self) -> Model {
   }
 }
 
-fn Case.cased_stretches(self, casing: Casing, steel: [Reading]) -> List<Stretch> {
-  if steel.is_empty() { return [cased(casing, 0, casing.shoe.units, casing.inside)] }
+fn Case.is_off_scale(self, diameter: Inches) -> Bool {
+  diameter <= (@hole.closed_diameter else 0)
+    or (@hole.full_reach is some(reach) and reach <= diameter)
+}
 
+// Returns the readings that are on the scale, and whether any others came before each, or after the
+// last.
+fn Case.on_scale(self, readings: [Reading]) -> (List<Reading>, List<Bool>) {
+  var kept = List<Reading>(), is_lost: List<Bool> = [false]
+  for reading in readings {
+    if @is_off_scale(reading.diameter) {
+      is_lost[kept.size] = true
+    } else {
+      kept.push(reading)
+      is_lost.push(false)
+    }
+  }
+
+  (kept, is_lost)
+}
+
+fn Case.cased_stretches(self, casing: Casing, readings: [Reading]) -> List<Stretch> {
+  if readings.is_empty() { return [cased(casing, 0, casing.shoe.units, casing.inside)] }
+
+  (steel, is_lost) = @on_scale(readings)
   var stretches = List<Stretch>()
   for at in 0..=steel.size {
     top = steel.get(at - 1)?.depth.units else 0
     bottom = steel.get(at)?.depth.units else casing.shoe.units
+    if is_lost[at] {
+      stretches.push(Stretch { top, bottom })
+      continue
+    }
+
     (above, below) = (steel[max(at - 1, 0)].diameter, steel[min(at, steel.size - 1)].diameter)
     if bottom - top <= @hole.max_gap.units {
       stretches.push(cased(casing, top, (top + bottom) / 2, above))
@@ -301,6 +328,22 @@ fn Case.expect_no_warning(self, plug: Span) {
   }
 }
 
+// Returns the log with other numbers that are off the scale, which stop or pass the pipe as before.
+fn Case.with_other_off_scale_readings(self) -> List<Reading> {
+  others = [@hole.closed_diameter, @hole.full_reach, some(0.001), some(200)].filter_map(d => d)
+  @log.map(r => {
+    if r.diameter <= 0 or not @is_off_scale(r.diameter) { return r }
+
+    other = others.first_where(d => {
+      d != r.diameter
+        and @is_off_scale(d)
+        and (d > @job.pipe.outside) == (r.diameter > @job.pipe.outside)
+    })
+
+    Reading { depth: r.depth, diameter: other else r.diameter }
+  })
+}
+
 // Plans the case both ways, and returns its rows.
 fn Case.compare(self) -> List<Row> {
   (well, model) = (Well(@hole, @log), @model())
@@ -309,6 +352,9 @@ fn Case.compare(self) -> List<Row> {
 
   // Neither the order of the zones nor a repeated one changes the table.
   expect plan(well, @job, @zones.reversed() + @zones) == rows
+
+  // Nor does what a reading that's off the scale says.
+  expect plan(Well(@hole, @with_other_off_scale_readings()), @job, @zones) == rows
 
   for row in rows {
     :planned(schedule) = row.outcome else continue
@@ -521,6 +567,54 @@ test "the real wells have every effect of a smallest batch" {
   expect_every_effect_of_a_batch(300, batched_real_case, 5)
 }
 
+// Gives the case one or both of the caliper's limits.
+fn Case.limit_caliper(edit self, edit rng: Rng, closed: Inches, reach: Inches) {
+  which = rng.below(4)
+  if which != 0 { @hole.closed_diameter = closed }
+  if which != 1 { @hole.full_reach = reach }
+}
+
+// Expects at least this many plugs of each kind that the caliper's limits refuse, and more that
+// they leave.
+fn expect_every_effect_of_a_scale(seeds: Int, case_for: fn(u64) -> Case, least: Int) {
+  var kept = 0, in_casing = 0, in_rock = 0, risen_into = 0
+  for seed in 0..seeds {
+    case = case_for(u64(seed))
+    believing = Well(Hole { ..case.hole, closed_diameter: none, full_reach: none }, case.log)
+    planned = plan(believing, case.job, case.zones).filter(row => row.outcome is :planned(_))
+    for row in case.compare() {
+      if planned.has(row) { kept += 1 }
+      :refused(:unmeasured(gaps)) = row.outcome else continue
+      if not planned.any(other => other.plug == row.plug) { continue }
+
+      if gaps[0].top < (case.hole.casing?.shoe else 0) { in_casing += 1 } else { in_rock += 1 }
+      if gaps[0].bottom <= row.plug.top { risen_into += 1 }
+    }
+  }
+
+  expect kept >= 10 * least
+  expect in_casing >= least
+  expect in_rock >= least
+  expect risen_into >= least
+}
+
+fn scaled_real_case(seed: u64) -> Case {
+  var rng = random.new(seed +% 2)
+  var case = if rng.chance(0.5) { batched_real_case(seed) } else { real_case(seed) }
+  closed = Inches.units(rng.between(2000, 4000))
+  reach = case.hole.washout_diameter + Inches.units(rng.between(0, 6000))
+  case.limit_caliper(edit rng, closed, reach)
+  case
+}
+
+test "a real well that's logged by a caliper with limits agrees with the model" (seed: u64) {
+  _ = scaled_real_case(seed).compare()
+}
+
+test "the real wells have every effect of the caliper's limits" {
+  expect_every_effect_of_a_scale(300, scaled_real_case, 5)
+}
+
 // The largest depth, diameter and yield that the library takes, in their smallest steps.
 const deepest = 100_000_00
 const widest = 200_000
@@ -651,4 +745,23 @@ test "batches at the limits agree with the model" (seed: u64) {
 
 test "the plans at the limits have every effect of a smallest batch" {
   expect_every_effect_of_a_batch(40_000, batched_extreme_case, 5)
+}
+
+// A limit is often the very diameter of a reading, or just misses it.
+fn scaled_extreme_case(seed: u64) -> Case {
+  var rng = random.new(seed +% 2)
+  var case = if rng.chance(0.5) { batched_extreme_case(seed) } else { extreme_case(seed) }
+  diameters = case.log.filter(r => r.diameter > 0).map(r => r.diameter.units)
+  closed = extreme(edit rng, 1, min(diameters.min() else widest, widest - 1))
+  reach = extreme(edit rng, max(diameters.max() else 0, closed + 1), widest)
+  case.limit_caliper(edit rng, Inches.units(closed), Inches.units(reach))
+  case
+}
+
+test "a caliper's scale at the limits agrees with the model" (seed: u64) {
+  _ = scaled_extreme_case(seed).compare()
+}
+
+test "the plans at the limits have every effect of the caliper's scale" {
+  expect_every_effect_of_a_scale(40_000, scaled_extreme_case, 5)
 }

@@ -22,16 +22,42 @@ fn span(top: Int, bottom: Int) -> Span { Span { top: Feet.units(top), bottom: Fe
 fn cell_at(at: Int, hole: Hole, readings: [Reading]) -> Cell {
   shoe = hole.casing?.shoe.units else 0
   if hole.casing is some(casing) and at < shoe {
-    return cased_cell_at(at, hole, casing, readings.filter(r => r.depth.units < shoe))
+    steel = readings.filter(r => r.depth.units < shoe)
+    if off_scale_gap(at, span(0, shoe), hole, steel) is some(gap) { return :missing(gap) }
+    return cased_cell_at(at, hole, casing, steel)
   }
 
   rock = readings.filter(r => hole.casing is none or r.depth.units > shoe)
+  if off_scale_gap(at, span(shoe, hole.total_depth.units), hole, rock) is some(gap) {
+    return :missing(gap)
+  }
+
   top = rock.last_where(r => r.depth.units <= at)?.depth.units else shoe
   bottom = rock.first_where(r => r.depth.units > at)?.depth.units else hole.total_depth.units
   if bottom - top > hole.max_gap.units { return :missing(span(top, bottom)) }
 
   diameter = nearest_diameter(at, rock) else return :missing(span(top, bottom))
   :measured(diameter, diameter <= hole.washout_diameter)
+}
+
+// Returns the stretch that the cell is in, if that's around one of this side's readings that's off
+// the scale.
+fn off_scale_gap(at: Int, side: Span, hole: Hole, readings: [Reading]) -> Span? {
+  for off in readings {
+    if is_on_scale(hole, off) { continue }
+    above = readings.last_where(r => r.depth < off.depth and is_on_scale(hole, r))
+    below = readings.first_where(r => r.depth > off.depth and is_on_scale(hole, r))
+    gap = Span { top: above?.depth else side.top, bottom: below?.depth else side.bottom }
+    if gap.top.units <= at < gap.bottom.units { return gap }
+  }
+
+  none
+}
+
+fn is_on_scale(hole: Hole, reading: Reading) -> Bool {
+  (hole.closed_diameter?.units else 0)
+    < reading.diameter.units
+    < (hole.full_reach?.units else Int.max_value())
 }
 
 fn cased_cell_at(at: Int, hole: Hole, casing: Casing, steel: [Reading]) -> Cell {
@@ -238,11 +264,16 @@ fn random_log(edit rng: random.Rng, hole: Hole) -> List<Reading> {
 }
 
 // Plans a random job both ways, and returns its rows.
-fn compare(seed: u64, has_limit: Bool = false, has_min_batch: Bool = false) -> List<Row> {
+fn compare(
+  seed: u64,
+  has_limit: Bool = false,
+  has_min_batch: Bool = false,
+  has_scale: Bool = false,
+) -> List<Row> {
   var rng = random.new(seed)
   depth = 1 + rng.below(400)
   casing = Casing { shoe: Feet.units(1 + rng.below(depth)), inside: 110 }
-  hole = Hole {
+  var hole = Hole {
     total_depth: Feet.units(depth),
     casing: if rng.below(3) == 0 { casing } else { none },
     washout_diameter: 100,
@@ -270,6 +301,8 @@ fn compare(seed: u64, has_limit: Bool = false, has_min_batch: Bool = false) -> L
 
   if has_limit { job.max_column = Feet.units(1 + rng.below(60)) }
   if has_min_batch { job.cement.min_batch = 1 + rng.below(30) }
+  if has_scale and rng.chance(0.7) { hole.closed_diameter = Inches(40 + 21 * rng.below(2)) }
+  if has_scale and rng.chance(0.7) { hole.full_reach = Inches(200 - 20 * rng.below(3)) }
 
   rows = plan(Well(hole, log), job, zones)
   readings = log.filter(r => r.diameter > 0)
@@ -326,4 +359,27 @@ test "the random jobs with a smallest batch raise every kind of stage" {
   expect added.count(stages => stages is [only] and only > 0) >= 10
   expect added.count(stages => stages is [first, _, ..] and first > 0) >= 10
   expect added.count(stages => stages is [_, .., last] and last > 0) >= 10
+}
+
+test "a plan with the caliper's limits agrees with the model" (
+  seed: u64,
+  has_limit: Bool,
+  has_min_batch: Bool,
+) {
+  _ = compare(seed, has_limit, has_min_batch, has_scale: true)
+}
+
+test "the caliper's limits refuse some of the random plugs, and leave others" {
+  var refused = 0, kept = 0
+  for seed in 0..300 {
+    planned = compare(u64(seed)).filter(row => row.outcome is :planned(_))
+    for row in compare(u64(seed), has_scale: true) {
+      if planned.has(row) { kept += 1 }
+      if row.outcome is :refused(:unmeasured(_)) and planned.any(other => other.plug == row.plug) {
+        refused += 1
+      }
+    }
+  }
+
+  expect refused >= 10 and kept >= 10
 }
