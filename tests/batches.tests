@@ -50,6 +50,10 @@ fn total_of(row: Row) -> Int? {
   if row.outcome is :planned(schedule) { schedule.sacks } else { none }
 }
 
+fn reason_of(row: Row) -> Text? {
+  if row.outcome is :refused(reason) { reason.message() } else { none }
+}
+
 test "a short plug is raised to the smallest batch, and all of it is pumped" {
   row = row_for(well_with([]), thin_zone, 50)
   expect stages_of(row) == [(span(1450, 1560), pumped(50, 12, 10.51, (1378.82, 1385.56), 7.98))]
@@ -114,6 +118,32 @@ test "a batch that's only too long in narrower hole names that stage's bottom" {
   well = well_with([(1100, 1300, 10.5)])
   joint = row_for(well, thick_zone, none, 120).stages()[0].span.top
   expect row_for(well, thick_zone, 40, 120) == refused(1000, 1200, :cannot_stage(joint))
+}
+
+test "a refusal says when the smallest batch alone would stand too long, and from where" {
+  expect reason_of(row_for(well_with([]), thin_zone, 50, 181.17))
+    == "the smallest batch alone would stand longer than the longest column from 1560.00 ft"
+
+  row = row_for(well_with([(1400, 1600, 11)]), span(1300, 1510), 50, 170)
+  expect row.plug == span(1250, 1560)
+  expect reason_of(row)
+    == "the smallest batch alone would stand longer than the longest column from 1294.03 ft"
+}
+
+test "the smallest batch is blamed only if it stands too long, even where no batch would do" {
+  well = well_with([])
+  expect reason_of(row_for(well, thin_zone, 6, 20))
+    == "the smallest batch alone would stand longer than the longest column from 1560.00 ft"
+  expect reason_of(row_for(well, thin_zone, each(none, 5), 20))
+    == "the plug can't be staged within the longest column from 1560.00 ft"
+}
+
+test "a gap comes before a smallest batch that stands too long, if it's within the limit" {
+  well = well_with([(1381, 1399, 0)])
+  expect reason_of(row_for(well, thin_zone, 50, 160.01))
+    == "the hole is unmeasured from 1380.00 to 1400.00 ft"
+  expect reason_of(row_for(well, thin_zone, 50, 160))
+    == "the smallest batch alone would stand longer than the longest column from 1560.00 ft"
 }
 
 test "a plug is refused if its added sacks would rise into a gap" {
