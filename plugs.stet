@@ -107,6 +107,18 @@ export fn plan(well: Well, job: Job, zones: [Span]) -> List<Row> fails BadZone {
     }
   }
 
+  // **The smallest batch is blamed** exactly when a plug can't be staged, and that batch alone
+  // stands too long.
+  claim if succeeds {
+    every row in result {
+      match row.outcome {
+        :refused(:batch_too_long(bottom)) => job.is_batch_too_long(well, bottom)
+        :refused(:cannot_stage(bottom)) => not job.is_batch_too_long(well, bottom)
+        else => true
+      }
+    }
+  }
+
   // **The crew is told of every joint that has no seat,** and of no other.
   claim if succeeds {
     every row in result {

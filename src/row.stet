@@ -28,8 +28,10 @@ pub type Refusal =
   // The depths in which one of the plug's ends found no seat.
   | no_seat(Span)
   // The bottom of a stage that can't keep within `max_column` and have a seat's length of plug on
-  // each side of its joint. That includes one where `min_batch` alone would stand too long.
+  // each side of its joint, though `min_batch` alone wouldn't stand too long.
   | cannot_stage(Depth)
+  // The bottom of a stage from which `min_batch` alone would stand longer than `max_column`.
+  | batch_too_long(Depth)
 
 Refusal is Shown {
   fn text(self) -> Text {
@@ -39,6 +41,8 @@ Refusal is Shown {
       :too_tight(depth) => "the work pipe can't pass {depth} ft"
       :no_seat(span) => "there's too little sound rock or casing to seat an end from {span}"
       :cannot_stage(depth) => "the plug can't be staged within the longest column from {depth} ft"
+      :batch_too_long(depth) =>
+        "the smallest batch alone would stand longer than the longest column from {depth} ft"
     }
   }
 }

@@ -206,11 +206,12 @@ spec fn Job.stops_stage(self, well: Well, rest: Span, reason: Refusal) -> Bool {
         and @meets_gap(well, rest, gaps[0])
         and well.is_measured(Span { top: gaps[0].bottom, bottom: rest.bottom })
     }
-    :cannot_stage(depth) => {
+    :cannot_stage(depth) | :batch_too_long(depth) => {
       depth == rest.bottom
         and @meets_no_gap(well, rest)
         and @is_too_long(well, rest)
-        and every joint: Depth { not @can_end_at(well, rest, joint) }
+        and (every joint: Depth { not @can_end_at(well, rest, joint) })
+        and (reason is :batch_too_long(_)) == @is_batch_too_long(well, depth)
     }
     :too_tight(_) | :no_seat(_) => false
   }
@@ -243,6 +244,16 @@ spec fn Job.is_too_long(self, well: Well, span: Span) -> Bool {
   @max_column is some(limit)
     and limit < span.bottom
     and would_rise_above(well, span, @pipe, @cement, span.bottom - limit)
+}
+
+// Whether the smallest batch is more than the longest column above this depth holds, with the pipe
+// in. A column that would reach the surface overflows instead.
+pub spec fn Job.is_batch_too_long(self, well: Well, bottom: Depth) -> Bool {
+  steel = @pipe.outside.units * @pipe.outside.units - @pipe.inside.units * @pipe.inside.units
+  @cement.min_batch is some(least)
+    and @max_column is some(limit)
+    and limit < bottom
+    and @cement.slurry_of(least) > well.holds(bottom - limit, bottom) - steel * limit.units
 }
 
 spec fn Job.can_end_at(self, well: Well, rest: Span, joint: Depth) -> Bool {
