@@ -21,6 +21,8 @@ None.
 12. No stage has more sacks than it needs with the excess, except to make up that batch.
 13. Once I give the caliper's limits, no sacks, water or volume are worked out from a reading that's off its
     scale.
+14. A refusal blames my smallest batch exactly when the plug can't be staged and that batch alone stands too
+    long.
 
 ## Other rules
 - The casing and the open hole each have their own gaps, which include the stretches from their top to
@@ -68,7 +70,7 @@ None.
   the rest of the last sack and any added sacks.
 - Added sacks also count toward a stage's column, the gaps that it rises into and the plugs that it reaches.
   So if the smallest batch alone would stand longer than the limit from a stage's bottom, the plug can't be
-  staged, and the refusal names that bottom.
+  staged. That's a reason of its own, which names that bottom. It's given even if no smaller batch would do.
 - Slurry that would overflow at the surface with the pipe in is given as `top_up`. It's part of the
   sacks, and isn't in addition to them. It includes the excess and any added sacks, so some may be left once
   the hole is full.

@@ -60,6 +60,22 @@ pub fn rises_above(well: Well, plug: Span, pipe: Pipe, cement: Cement, depth: De
   depth > 0 and batch.slurry > room(well, depth, plug.bottom, pipe.steel())
 }
 
+// Returns the same for the smallest batch alone, if there is one, pumped from `bottom`.
+pub fn min_batch_rises_above(
+  well: Well,
+  bottom: Depth,
+  pipe: Pipe,
+  cement: Cement,
+  depth: Depth,
+) -> Bool {
+  require depth <= bottom <= well.total_depth
+
+  if cement.min_batch is none { return false }
+
+  // No hole at all is still given the smallest batch.
+  depth > 0 and cement.batch_for(0).slurry > room(well, depth, bottom, pipe.steel())
+}
+
 // The cross section of a pipe's wall, or 0 for no pipe.
 type Steel = Int where 0 <= it <= 40_000_000_000
 

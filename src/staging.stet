@@ -77,7 +77,7 @@ fn Job.next_stage(self, well: Well, rest: Span) -> Stage fails Refusal {
 
   var span = rest, is_unseated = false
   if rises_above(well, rest, @pipe, @cement, @ceiling(rest.bottom)) {
-    span.top = @highest_joint(well, rest) else fail :cannot_stage(rest.bottom)
+    span.top = @highest_joint(well, rest) else fail @why_no_joint(well, rest.bottom)
     spec longest = span
     if @placing.seat_joint(well, span) is some(joint) {
       span.top = joint
@@ -94,6 +94,16 @@ fn Job.next_stage(self, well: Well, rest: Span) -> Stage fails Refusal {
   stage = Stage { span, pumping: balance(well, span, @pipe, @cement), is_unseated }
   proof stage_is_safe(self, well, rest, stage)
   stage
+}
+
+fn Job.why_no_joint(self, well: Well, bottom: Depth) -> Refusal {
+  require bottom <= well.total_depth
+
+  if min_batch_rises_above(well, bottom, @pipe, @cement, @ceiling(bottom)) {
+    :batch_too_long(bottom)
+  } else {
+    :cannot_stage(bottom)
+  }
 }
 
 // Nobody knows how far cement gets once it's in a gap, so only the first that it meets is named.

@@ -110,14 +110,14 @@ test "a plug is refused if the smallest batch would stand longer than the limit"
   // With the pipe in, 50 sacks stand from 1560 up to 1378.82 ft.
   well = well_with([])
   expect row_for(well, thin_zone, 50, 181.18) == row_for(well, thin_zone, 50)
-  expect row_for(well, thin_zone, 50, 181.17) == refused(1450, 1560, :cannot_stage(1560))
+  expect row_for(well, thin_zone, 50, 181.17) == refused(1450, 1560, :batch_too_long(1560))
   expect total_of(row_for(well, thin_zone, 49, 181.17)) == 49
 }
 
 test "a batch that's only too long in narrower hole names that stage's bottom" {
   well = well_with([(1100, 1300, 10.5)])
   joint = row_for(well, thick_zone, none, 120).stages()[0].span.top
-  expect row_for(well, thick_zone, 40, 120) == refused(1000, 1200, :cannot_stage(joint))
+  expect row_for(well, thick_zone, 40, 120) == refused(1000, 1200, :batch_too_long(joint))
 }
 
 test "a refusal says when the smallest batch alone would stand too long, and from where" {

@@ -228,7 +228,14 @@ fn Model.staged(self, top: Int, plug_bottom: Int) -> Outcome {
     }
 
     joint = max(@top_of_longest_stage(bottom, limit), top + seat)
-    if bottom - joint < seat { return :refused(:cannot_stage(Feet.units(bottom))) }
+    if bottom - joint < seat {
+      batch = i128(@job.cement.min_batch else 0) * @sack() / thread * thread
+      if bottom - @pour(bottom, batch, @steel()).0 > limit {
+        return :refused(:batch_too_long(Feet.units(bottom)))
+      }
+
+      return :refused(:cannot_stage(Feet.units(bottom)))
+    }
 
     // If the joint has to move, its nearest seat begins where some stretch ends.
     seated = ([joint] + @between(joint, bottom).map(s => s.bottom)).first_where(at => {
@@ -542,7 +549,7 @@ fn expect_every_effect_of_a_batch(seeds: Int, case_for: fn(u64) -> Case, least: 
 
       if row.stages().any(stage => stage.pumping.added_sacks > 0) { raised += 1 }
       if row.outcome is :refused(:unmeasured(_)) { in_gap += 1 }
-      if row.outcome is :refused(:cannot_stage(_)) { too_long += 1 }
+      if row.outcome is :refused(:batch_too_long(_)) { too_long += 1 }
     }
   }
 

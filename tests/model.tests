@@ -177,7 +177,13 @@ fn Model.staged(self, top: Int, plug_bottom: Int) -> Outcome {
     depths = List.filled_by(bottom - top, down => top + down)
     highest = depths.first_where(at => at - top >= seat and column(@stage(at, bottom)) <= limit)
     joint = highest else bottom
-    if bottom - joint < seat { return :refused(:cannot_stage(Feet.units(bottom))) }
+    if bottom - joint < seat {
+      if @column_of_min_batch(bottom) > limit {
+        return :refused(:batch_too_long(Feet.units(bottom)))
+      }
+
+      return :refused(:cannot_stage(Feet.units(bottom)))
+    }
 
     seated = depths.first_where(at => {
       joint <= at <= joint + shift and at + seat <= bottom and @is_sound(at, at + seat)
@@ -189,6 +195,12 @@ fn Model.staged(self, top: Int, plug_bottom: Int) -> Outcome {
 }
 
 fn column(stage: Stage) -> Int { (stage.span.bottom - stage.pumping.top_pipe_in).units }
+
+fn Model.column_of_min_batch(self, bottom: Int) -> Int {
+  slurry = F64(@job.cement.min_batch else 0) * F64(@job.cement.sack_yield)
+  steel = cubic_feet_per_cell(@job.pipe.outside) - cubic_feet_per_cell(@job.pipe.inside)
+  bottom - @pour(bottom, slurry, steel).0
+}
 
 fn Model.stage(self, top: Int, bottom: Int, is_unseated: Bool = false) -> Stage {
   var volume = 0.0
@@ -359,6 +371,8 @@ test "the random jobs with a smallest batch raise every kind of stage" {
   expect added.count(stages => stages is [only] and only > 0) >= 10
   expect added.count(stages => stages is [first, _, ..] and first > 0) >= 10
   expect added.count(stages => stages is [_, .., last] and last > 0) >= 10
+  expect rows.count(row => row.outcome is :refused(:batch_too_long(_))) >= 10
+  expect rows.count(row => row.outcome is :refused(:cannot_stage(_))) >= 10
 }
 
 test "a plan with the caliper's limits agrees with the model" (

@@ -130,6 +130,21 @@ static void test_the_smallest_batch_is_from_1_to_1000(const plugs_Well *well) {
   plugs_drop_RowList(&rows);
 }
 
+static void test_a_batch_that_stands_too_long_has_its_own_reason(const plugs_Well *well) {
+  plugs_Job job = limited_to(20 * FOOT);
+  plugs_RowList rows = plan(well, job, &usual_zone, 1);
+  EXPECT(rows.size == 1 && rows.data[0].outcome.kind == plugs_Outcome_refused);
+  EXPECT(rows.data[0].outcome.refused.kind == plugs_Refusal_cannot_stage);
+  plugs_drop_RowList(&rows);
+
+  job.cement = mixing_at_least(50).cement;
+  rows = plan(well, job, &usual_zone, 1);
+  EXPECT(rows.size == 1 && rows.data[0].outcome.kind == plugs_Outcome_refused);
+  plugs_Refusal *refusal = &rows.data[0].outcome.refused;
+  EXPECT(refusal->kind == plugs_Refusal_batch_too_long && refusal->batch_too_long == 1200 * FOOT);
+  plugs_drop_RowList(&rows);
+}
+
 static bool is_in_range(plugs_Decimal3OrNone closed_diameter, plugs_Decimal3OrNone full_reach) {
   plugs_Hole hole = usual_hole;
   hole.closed_diameter = closed_diameter;
@@ -269,6 +284,7 @@ int main(void) {
   test_an_empty_log_is_one_gap();
   test_numbers_out_of_range_are_rejected(&well);
   test_the_smallest_batch_is_from_1_to_1000(&well);
+  test_a_batch_that_stands_too_long_has_its_own_reason(&well);
   test_the_calipers_limits_are_diameters_in_order();
   test_threads_can_share_a_well(&well);
   plugs_drop_Well(&well);
