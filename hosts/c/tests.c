@@ -84,6 +84,28 @@ static void test_failures_name_what_is_wrong(const plugs_Well *well) {
   EXPECT(says(plugs_BadZone_message(&table.failed), "zone 1 goes below the total depth"));
 }
 
+static void test_a_bad_zone_is_named_whatever_its_numbers_are(const plugs_Well *well) {
+  const struct { plugs_Span zone; const char *words; } cases[] = {
+    {{1510 * FOOT, 1500 * FOOT}, "zone 2's top isn't above its bottom"},
+    {{1500 * FOOT, 1500 * FOOT}, "zone 2's top isn't above its bottom"},
+    {{2500 * FOOT, -5 * FOOT}, "zone 2's top isn't above its bottom"},
+    {{INT64_MAX, INT64_MIN}, "zone 2's top isn't above its bottom"},
+    {{-5 * FOOT, 10 * FOOT}, "zone 2 starts above the surface"},
+    {{-5 * FOOT, 2500 * FOOT}, "zone 2 starts above the surface"},
+    {{INT64_MIN, INT64_MAX}, "zone 2 starts above the surface"},
+    {{1990 * FOOT, 150000 * FOOT}, "zone 2 goes below the total depth"},
+    {{INT64_MAX - 1, INT64_MAX}, "zone 2 goes below the total depth"},
+    {{1500 * FOOT, 1510 * FOOT}, "zone 3 goes below the total depth"},
+  };
+  for (size_t i = 0; i < sizeof cases / sizeof *cases; i++) {
+    plugs_Span zones[] = {{400 * FOOT, 410 * FOOT}, cases[i].zone, {1990 * FOOT, 2010 * FOOT}};
+    plugs_RowListOrBadZone table;
+    EXPECT(plugs_try_plan(NULL, well, &usual_job, (plugs_SpanSlice){zones, 3}, &table) == plugs_RETURNED);
+    EXPECT(table.kind == plugs_RowListOrBadZone_failed);
+    EXPECT(says(plugs_BadZone_message(&table.failed), cases[i].words));
+  }
+}
+
 static void test_an_empty_log_is_one_gap(void) {
   plugs_Well well = build(usual_hole, NULL, 0);
   plugs_RowList rows = plan(&well, usual_job, &usual_zone, 1);
@@ -281,6 +303,7 @@ static void test_a_growing_plug_is_not_staged_in_full_for_each_zone(void) {
 int main(void) {
   plugs_Well well = build(usual_hole, usual_log, 4);
   test_failures_name_what_is_wrong(&well);
+  test_a_bad_zone_is_named_whatever_its_numbers_are(&well);
   test_an_empty_log_is_one_gap();
   test_numbers_out_of_range_are_rejected(&well);
   test_the_smallest_batch_is_from_1_to_1000(&well);
