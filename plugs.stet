@@ -3,16 +3,25 @@
 // A panic would end the C program that calls this, so none is allowed here or in src/.
 must not panic
 
-import ./src/placing { no_seat_is_overlooked }
+import ./src/placing { Zone, no_seat_is_overlooked }
 import ./src/row { Job, Row, Schedule, go_up_from }
 import ./src/units { Depth, Span, area, fits_in }
 import ./src/well { Well }
 
-// The zone at this index goes below the hole's total depth.
-pub data BadZone { index: Size }
+// A zone that has several of these is given the first.
+pub type ZoneFault = top_not_above_bottom | above_surface | below_total_depth
+
+// The index of the first zone that's wrong, and what's wrong with it.
+pub data BadZone { index: Size, fault: ZoneFault }
 
 BadZone is Shown {
-  fn text(self) -> Text { "zone {@index + 1} goes below the total depth" }
+  fn text(self) -> Text {
+    match @fault {
+      :top_not_above_bottom => "zone {@index + 1}'s top isn't above its bottom"
+      :above_surface => "zone {@index + 1} starts above the surface"
+      :below_total_depth => "zone {@index + 1} goes below the total depth"
+    }
+  }
 }
 
 // Returns the problem in words, counting zones from 1. Free it when you're done.
@@ -20,13 +29,15 @@ export fn BadZone.message(self) -> Text { "{self}" }
 
 // Returns a row for each plug, deepest first, which is the order that they're set in. The zones can
 // be in any order, and can overlap. A plug that can't be set still has its row, which says why.
-export fn plan(well: Well, job: Job, zones: [Span]) -> List<Row> fails BadZone {
+export fn plan(well: Well, job: Job, zones: [Zone]) -> List<Row> fails BadZone {
   claim terminates
-  claim fails == zones.any(zone => zone.bottom > well.total_depth)
-  claim if fails BadZone { index } {
+
+  // **The first bad zone is named,** whatever its numbers are.
+  claim succeeds == every zone in zones { is_good(well, zone) }
+  claim if fails BadZone { index, fault } {
     index < zones.size
-      and zones[index].bottom > well.total_depth
-      and every zone in zones[..index] { zone.bottom <= well.total_depth }
+      and is_first_fault(well, zones[index], fault)
+      and every zone in zones[..index] { is_good(well, zone) }
   }
 
   // **Coverage.**
@@ -51,8 +62,8 @@ export fn plan(well: Well, job: Job, zones: [Span]) -> List<Row> fails BadZone {
   spec reach = max(job.placing.margin, job.placing.seat) + job.placing.max_shift
   claim if succeeds {
     every row in result {
-      zones.any(zone => contains(row.plug, zone) and zone.top - row.plug.top <= reach)
-        and zones.any(zone => contains(row.plug, zone) and row.plug.bottom - zone.bottom <= reach)
+      zones.any(zone => is_inside(zone, row.plug) and zone.top - row.plug.top <= reach)
+        and zones.any(zone => is_inside(zone, row.plug) and row.plug.bottom - zone.bottom <= reach)
     }
   }
 
@@ -153,7 +164,7 @@ export fn plan(well: Well, job: Job, zones: [Span]) -> List<Row> fails BadZone {
   }
 
   if zones.find_where(zone => zone.bottom > well.total_depth) is some(index) {
-    fail BadZone { index }
+    fail BadZone { index, fault: :below_total_depth }
   }
 
   places = zones.map(zone => job.placing.place(well, zone)).sorted_by(place => -place.bottom)
@@ -226,12 +237,26 @@ fn merge(well: Well, job: Job, places: [Span]) -> List<Row> {
 
 // The rest of this file is the terms and lemmas that the claims use.
 
+spec fn is_good(well: Well, zone: Zone) -> Bool { 0 <= zone.top < zone.bottom <= well.total_depth }
+
+spec fn is_first_fault(well: Well, zone: Zone, fault: ZoneFault) -> Bool {
+  match fault {
+    :top_not_above_bottom => zone.top >= zone.bottom
+    :above_surface => zone.top < zone.bottom and zone.top < 0
+    :below_total_depth => 0 <= zone.top < zone.bottom and zone.bottom > well.total_depth
+  }
+}
+
+spec fn is_inside(zone: Zone, plug: Span) -> Bool {
+  plug.top <= zone.top and zone.bottom <= plug.bottom
+}
+
 spec fn contains(outer: Span, inner: Span) -> Bool {
   outer.top <= inner.top and inner.bottom <= outer.bottom
 }
 
 // Whether each zone has its own plug among the places, and there are no others.
-spec fn are_own_plugs(well: Well, job: Job, zones: [Span], places: [Span]) -> Bool {
+spec fn are_own_plugs(well: Well, job: Job, zones: [Zone], places: [Span]) -> Bool {
   (every zone in zones {
     any place in places { job.placing.is_plug_for(well, zone, place) }
   })

@@ -3,6 +3,10 @@
 import ./units { Depth, Feet, Length, Span }
 import ./well { Well }
 
+// Depths that need covering. They may be any numbers, unlike a Span's, so that a plan can name a
+// zone that's wrong.
+pub data Zone { top: Feet, bottom: Feet }
+
 pub data Placing {
   // How far a plug has to reach above and below its zone.
   margin: Depth,
@@ -17,8 +21,8 @@ pub data Placing {
 
 // Returns the shortest plug that covers the zone and has both ends seated. An end that has no seat
 // within reach stays at the margin, since it may yet be merged into another plug.
-pub fn Placing.place(self, well: Well, zone: Span) -> Span {
-  require zone.bottom <= well.total_depth
+pub fn Placing.place(self, well: Well, zone: Zone) -> Span {
+  require 0 <= zone.top < zone.bottom <= well.total_depth
   claim @covers(well, result, zone) and result.bottom <= well.total_depth
   claim @is_plug_for(well, zone, result)
 
@@ -120,13 +124,13 @@ fn Placing.bottom_from(self, well: Well, start: Length) -> Depth {
 // The rest of this file is the terms that the claims use.
 
 // Whether the plug covers the zone and as much of its margin as is inside the hole.
-pub spec fn Placing.covers(self, well: Well, plug: Span, zone: Span) -> Bool {
+pub spec fn Placing.covers(self, well: Well, plug: Span, zone: Zone) -> Bool {
   plug.top <= max(zone.top - @margin, 0)
     and plug.bottom >= min(zone.bottom + @margin, well.total_depth)
 }
 
 // Whether this is the zone's own plug, which is the one that it has before any are merged.
-pub spec fn Placing.is_plug_for(self, well: Well, zone: Span, plug: Span) -> Bool {
+pub spec fn Placing.is_plug_for(self, well: Well, zone: Zone, plug: Span) -> Bool {
   reach = max(@margin, @seat)
   @is_best_top(well, max(zone.top - reach, 0), plug.top)
     and @is_best_bottom(well, min(zone.bottom + reach, well.total_depth), plug.bottom)
@@ -197,11 +201,11 @@ spec fn Placing.is_best_bottom(self, well: Well, start: Feet, bottom: Depth) -> 
 pub proof fn no_seat_is_overlooked(placing: Placing, well: Well, plug: Span, searched: Span) {
   require plug.bottom <= well.total_depth
   require placing.is_around_unseated_end(well, plug, searched)
-  require any zone: Span {
+  require any zone: Zone {
     any own: Span { placing.is_plug_for(well, zone, own) and own.top == plug.top }
   }
 
-  require any zone: Span {
+  require any zone: Zone {
     any own: Span {
       placing.is_plug_for(well, zone, own) and own.bottom == plug.bottom
     }

@@ -2,13 +2,14 @@
 
 import ./caliper { Hole, Reading }
 import ./cement { Cement }
-import ./placing { Placing }
+import ./placing { Placing, Zone }
 import ./pumping { Pipe }
 import ./row { Job }
 import ./units { Depth, Feet, Inches, Span }
 import ./well { Well }
 
 pub fn span(top: Depth, bottom: Depth) -> Span { Span { top, bottom } }
+pub fn zone(top: Feet, bottom: Feet) -> Zone { Zone { top, bottom } }
 
 // Returns 2000 ft of 8.5 in hole, with a reading in the middle of each foot. Each change gives some
 // feet another diameter, or takes their readings away if that's 0. Over 12 in is washed out, and

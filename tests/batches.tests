@@ -2,16 +2,17 @@
 
 import ../plugs { plan }
 import ../src/cement { Cement, MinBatch }
+import ../src/placing { Zone }
 import ../src/pumping { Pumping }
 import ../src/row { Job, Row }
-import ../src/sample { span, usual_job }
+import ../src/sample { span, usual_job, zone }
 import ../src/units { Barrels, Depth, Length, Span }
 import ../src/well { Well }
 import ./cased_well { refused, well_with }
 
-const thin_zone = Span { top: 1500, bottom: 1510 }
-const thick_zone = Span { top: 1050, bottom: 1150 }
-const surface_zone = Span { top: 0, bottom: 10 }
+const thin_zone = Zone { top: 1500, bottom: 1510 }
+const thick_zone = Zone { top: 1050, bottom: 1150 }
+const surface_zone = Zone { top: 0, bottom: 10 }
 
 fn job_with(min_batch: MinBatch?, max_column: Length? = none) -> Job {
   Job {
@@ -21,7 +22,7 @@ fn job_with(min_batch: MinBatch?, max_column: Length? = none) -> Job {
   }
 }
 
-fn row_for(well: Well, zone: Span, min_batch: MinBatch?, max_column: Length? = none) -> Row {
+fn row_for(well: Well, zone: Zone, min_batch: MinBatch?, max_column: Length? = none) -> Row {
   [row] = plan(well, job_with(min_batch, max_column), [zone]) else panic("one zone has one row")
   row
 }
@@ -71,7 +72,7 @@ test "a plug that's one sack short of the smallest batch gets just that sack" {
 }
 
 test "a small last stage is raised, and the row's total counts it" {
-  zones = [span(700, 810), span(950, 1850)]
+  zones = [zone(700, 810), zone(950, 1850)]
   [row] = plan(well_with([]), job_with(25, 500), zones) else panic("they merge")
   expect sacks_and_added(row) == [(137, 0), (137, 0), (141, 0), (25, 7)]
   expect stages_of(row)[3] == (span(650, 699.29), pumped(25, 7, 5.25, (613.78, 616.79), 3.55))
@@ -84,7 +85,7 @@ test "a raised plug at the surface has a larger top-up" {
 }
 
 test "each row is raised or refused by itself" {
-  zones = [span(400, 410), thick_zone, thin_zone]
+  zones = [zone(400, 410), thick_zone, thin_zone]
   rows = plan(well_with([(1481, 1519, 0)]), job_with(50), zones)
   [deep, middle, shallow] = rows else panic("they aren't merged")
   expect deep == refused(1450, 1560, :unmeasured([span(1480, 1520)]))
@@ -124,7 +125,7 @@ test "a refusal says when the smallest batch alone would stand too long, and fro
   expect reason_of(row_for(well_with([]), thin_zone, 50, 181.17))
     == "the smallest batch alone would stand longer than the longest column from 1560.00 ft"
 
-  row = row_for(well_with([(1400, 1600, 11)]), span(1300, 1510), 50, 170)
+  row = row_for(well_with([(1400, 1600, 11)]), zone(1300, 1510), 50, 170)
   expect row.plug == span(1250, 1560)
   expect reason_of(row)
     == "the smallest batch alone would stand longer than the longest column from 1294.03 ft"
@@ -155,8 +156,8 @@ test "a plug is refused if its added sacks would rise into a gap" {
 
 test "a plug is merged with one that its added sacks would reach, and may then need none" {
   // The lower plug's 50 sacks set at 1385.56 ft.
-  (well, reached) = (well_with([]), span(1300, 1335.56))
-  expect plan(well, job_with(50), [thin_zone, span(1300, 1335.55)]).size == 2
+  (well, reached) = (well_with([]), zone(1300, 1335.56))
+  expect plan(well, job_with(50), [thin_zone, zone(1300, 1335.55)]).size == 2
   expect plan(well, job_with(none), [thin_zone, reached]).size == 2
-  expect plan(well, job_with(50), [thin_zone, reached]) == [row_for(well, span(1300, 1510), none)]
+  expect plan(well, job_with(50), [thin_zone, reached]) == [row_for(well, zone(1300, 1510), none)]
 }

@@ -6,7 +6,7 @@ import ../src/cement { Cement }
 import ../src/placing { Placing }
 import ../src/pumping { Pumping }
 import ../src/row { Job, Refusal, Row, Schedule, Stage }
-import ../src/sample { span, usual_job }
+import ../src/sample { span, usual_job, zone }
 import ../src/units { Depth, Diameter, Feet, Inches, Span }
 import ../src/well { Well }
 
@@ -44,7 +44,7 @@ pub fn well_with(
 
 fn row_for(well: Well, top: Depth, bottom: Depth, max_shift: Depth = 100) -> Row {
   placing = Placing { ..job.placing, max_shift }
-  [row] = plan(well, Job { ..job, placing }, [span(top, bottom)]) else panic("one zone has one row")
+  [row] = plan(well, Job { ..job, placing }, [zone(top, bottom)]) else panic("one zone has one row")
   row
 }
 
@@ -181,7 +181,7 @@ test "a plug is refused if the pipe can't follow it to the bottom" {
 
 test "two refused plugs aren't joined, unless their zones are passed as one" {
   well = well_with([(1100, 1600, 18)])
-  expect plan(well, job, [span(1050, 1100), span(1600, 1650)]) == [
+  expect plan(well, job, [zone(1050, 1100), zone(1600, 1650)]) == [
     refused(1550, 1700, :no_seat(span(1450, 1570))),
     refused(1000, 1150, :no_seat(span(1130, 1250))),
   ]

@@ -8,13 +8,13 @@ import random { Rng }
 import ../plugs { plan }
 import ../src/caliper { Casing, Hole, Reading }
 import ../src/cement { Cement, CubicFeet }
-import ../src/placing { Placing }
+import ../src/placing { Placing, Zone }
 import ../src/pumping { Pipe, Pumping }
 import ../src/row { Job, Outcome, Row, Schedule, Stage }
 import ../src/units { Barrels, Feet, Inches, Span }
 import ../src/well { Well }
 
-type Case { hole: Hole, log: List<Reading>, job: Job, zones: List<Span> }
+type Case { hole: Hole, log: List<Reading>, job: Job, zones: List<Zone> }
 
 // The model's depths are in hundredths of a foot. A stretch has no diameter if it's unmeasured.
 type Stretch { top: Int, bottom: Int, diameter: Inches? = none, is_sound: Bool = false }
@@ -148,7 +148,7 @@ fn Model.volume(self, top: Int, bottom: Int) -> i128 {
 
 // Lists the runs of sound hole that are long enough for a seat, and moves each end to the nearest.
 // A bottom can also move to total depth.
-fn Model.place(self, zone: Span) -> Span {
+fn Model.place(self, zone: Zone) -> Span {
   Placing { margin, seat, max_shift } = @job.placing
   length = min(seat.units, @depth)
   var runs = List<Stretch>(), run_top = 0
@@ -293,7 +293,7 @@ fn top_of_set_cement(outcome: Outcome) -> Feet? {
 }
 
 // Starts a row with the deepest plug that's left, and takes in the next for as long as they meet.
-fn Model.plan(self, zones: [Span]) -> List<Row> {
+fn Model.plan(self, zones: [Zone]) -> List<Row> {
   var left = zones.map(zone => @place(zone)).sorted_by(plug => plug.bottom), rows = List<Row>()
   while left.pop() is some(plug) {
     outcome = @outcome(plug)
@@ -464,7 +464,7 @@ fn real_case(seed: u64) -> Case {
   // Some zones start at the surface, and some end on the bottom.
   zones = List.filled_by(rng.between(1, 12), _ => {
     top = feet(edit rng, -400, total_depth + 400).clamp(0, total_depth - 10)
-    Span { top, bottom: min(top + feet(edit rng, 10, 300), total_depth) }
+    Zone { top, bottom: min(top + feet(edit rng, 10, 300), total_depth) }
   })
 
   Case { hole, log: real_log(edit rng, hole, bit), job, zones }
@@ -699,7 +699,8 @@ fn extreme_case(seed: u64) -> Case {
 
   zones = List.filled_by(rng.between(1, 6), _ => {
     top = extreme(edit rng, 0, depth - 1)
-    span(top, min(top + extreme(edit rng, 1, longest), depth))
+    bottom = min(top + extreme(edit rng, 1, longest), depth)
+    Zone { top: Feet.units(top), bottom: Feet.units(bottom) }
   })
 
   Case { hole, log: extreme_log(edit rng, hole, narrowest), job, zones }

@@ -7,7 +7,7 @@ import random
 import ../plugs { plan }
 import ../src/caliper { Casing, Hole, Reading }
 import ../src/cement { Cement, CubicFeet }
-import ../src/placing { Placing }
+import ../src/placing { Placing, Zone }
 import ../src/pumping { Pipe, Pumping }
 import ../src/row { Job, Outcome, Row, Schedule, Stage }
 import ../src/units { Barrels, Feet, Inches, Span }
@@ -95,7 +95,7 @@ fn Model.seats_bottom(self, bottom: Int) -> Bool {
   bottom < @cells.size and @is_sound(max(bottom - @job.placing.seat.units, 0), bottom)
 }
 
-fn Model.place(self, zone: Span) -> Span {
+fn Model.place(self, zone: Zone) -> Span {
   reach = max(@job.placing.margin, @job.placing.seat).units
   top = max(zone.top.units - reach, 0)
   bottom = min(zone.bottom.units + reach, @cells.size)
@@ -238,7 +238,7 @@ fn top_of_set_cement(outcome: Outcome) -> Feet? {
 }
 
 // Merges the deepest two plugs that meet, until no two do.
-fn Model.plan(self, zones: [Span]) -> List<Row> {
+fn Model.plan(self, zones: [Zone]) -> List<Row> {
   var spans = zones.map(zone => @place(zone)).sorted_by(plug => -plug.bottom), upper = 1
   while upper < spans.size {
     lower = spans[upper - 1]
@@ -308,7 +308,7 @@ fn compare(
   log = random_log(edit rng, hole)
   zones = List.filled_by(rng.below(7), _ => {
     top = rng.below(depth)
-    span(top, min(top + 1 + rng.below(25), depth))
+    Zone { top: Feet.units(top), bottom: Feet.units(min(top + 1 + rng.below(25), depth)) }
   })
 
   if has_limit { job.max_column = Feet.units(1 + rng.below(60)) }

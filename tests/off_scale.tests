@@ -2,15 +2,16 @@
 
 import ../plugs { plan }
 import ../src/cement { Cement }
+import ../src/placing { Zone }
 import ../src/row { Job, Row }
-import ../src/sample { span, usual_job }
+import ../src/sample { span, usual_job, zone }
 import ../src/units { Barrels, Diameter, Inches, Span }
 import ../src/well { Well }
 import ./cased_well { refused, well_with }
 
 const job = Job { ..usual_job, cement: Cement { sack_yield: 1.18, excess_percent: 20 } }
-const thin_zone = Span { top: 1500, bottom: 1510 }
-const shoe_zone = Span { top: 790, bottom: 810 }
+const thin_zone = Zone { top: 1500, bottom: 1510 }
+const shoe_zone = Zone { top: 790, bottom: 810 }
 
 fn logged(
   changes: [(Int, Int, Inches)],
@@ -20,7 +21,7 @@ fn logged(
   well_with(changes, closed_diameter: closed_diameter, full_reach: full_reach)
 }
 
-fn row_for(well: Well, zone: Span = thin_zone) -> Row {
+fn row_for(well: Well, zone: Zone = thin_zone) -> Row {
   [row] = plan(well, job, [zone]) else panic("one zone has one row")
   row
 }
@@ -32,9 +33,9 @@ fn sacks_and_water(row: Row) -> (Int, Barrels)? {
 
 test "a washout that's read at full reach refuses its plug, and has no volume" {
   well = logged([(1480, 1530, 16)], closed_diameter: each(none, some(Diameter(3.5))))
-  [deep, shallow] = plan(well, job, [thin_zone, span(1050, 1150)]) else panic("they aren't merged")
+  [deep, shallow] = plan(well, job, [thin_zone, zone(1050, 1150)]) else panic("they aren't merged")
   expect deep == refused(1450, 1560, :unmeasured([span(1479, 1531)]))
-  expect well.barrels_in(thin_zone) fails :unmeasured([span(1479, 1531)])
+  expect well.barrels_in(span(1500, 1510)) fails :unmeasured([span(1479, 1531)])
   expect shallow.plug == span(1000, 1200) and sacks_and_water(shallow) == (69, 5.49)
 }
 
@@ -45,12 +46,12 @@ test "a washout that's read short of full reach is believed" {
 
 test "hole that's read with the caliper closed refuses its plug" {
   well = logged([(1900, 2000, 3.5)], full_reach: each(none, some(Diameter(16))))
-  expect row_for(well, span(1900, 1950)) == refused(1850, 2000, :unmeasured([span(1899, 2000)]))
+  expect row_for(well, zone(1900, 1950)) == refused(1850, 2000, :unmeasured([span(1899, 2000)]))
 }
 
 test "a caliper that's only just open is believed" {
   well = logged([(1900, 2000, 3.5)], closed_diameter: each(none, some(Diameter(3.499))))
-  expect sacks_and_water(row_for(well, span(1900, 1950))) == (24, 10.58)
+  expect sacks_and_water(row_for(well, zone(1900, 1950))) == (24, 10.58)
 }
 
 test "one reading that's off the scale isn't bridged, as a missing one is" {
@@ -74,9 +75,9 @@ test "an end that moves across a reading that's off the scale makes the plug cro
 }
 
 test "casing that's read off the scale is unmeasured" {
-  expect row_for(logged([(400, 440, 16)]), span(400, 440))
+  expect row_for(logged([(400, 440, 16)]), zone(400, 440))
     == refused(350, 490, :unmeasured([span(399, 441)]))
-  expect row_for(logged([(0, 0, 3.5)]), span(0, 10)) == refused(0, 60, :unmeasured([span(0, 1)]))
+  expect row_for(logged([(0, 0, 3.5)]), zone(0, 10)) == refused(0, 60, :unmeasured([span(0, 1)]))
 }
 
 test "readings that are off the scale on both sides of the shoe leave two stretches" {

@@ -2,21 +2,22 @@
 
 import ../plugs { plan }
 import ../src/cement { Cement }
+import ../src/placing { Zone }
 import ../src/pumping { Pumping }
 import ../src/row { Job, Row, Schedule, Stage }
-import ../src/sample { span, usual_job }
+import ../src/sample { span, usual_job, zone }
 import ../src/units { Barrels, Depth, Length, Span }
 import ../src/well { Well }
 import ./cased_well { refused, well_with }
 
-const long_zone = Span { top: 950, bottom: 1850 }
-const short_zone = Span { top: 1050, bottom: 1150 }
+const long_zone = Zone { top: 950, bottom: 1850 }
+const short_zone = Zone { top: 1050, bottom: 1150 }
 
 fn job_with(max_column: Length?) -> Job {
   Job { ..usual_job, cement: Cement { sack_yield: 1.18, excess_percent: 20 }, max_column }
 }
 
-fn row_for(well: Well, zone: Span, max_column: Length?) -> Row {
+fn row_for(well: Well, zone: Zone, max_column: Length?) -> Row {
   [row] = plan(well, job_with(max_column), [zone]) else panic("one zone has one row")
   row
 }
@@ -71,40 +72,40 @@ test "a joint with no seat within reach stays, and the stage below it is marked"
 }
 
 test "a last stage at the surface needs no water, and is topped up" {
-  [first, last] = row_for(well_with([]), span(0, 850), 500).stages() else panic("there are two")
+  [first, last] = row_for(well_with([]), zone(0, 850), 500).stages() else panic("there are two")
   expect first == stage(span(498.60, 900), 144, 30.26, (401.87, 419.39), 2.32)
   expect last.span == span(0, 498.60) and last.pumping.sacks == 182 and tops_of(last) == (0, 0)
   expect last.pumping.water == 0 and last.pumping.top_up == 7.61
 }
 
 test "only the last stage's spare cement can reach the next plug" {
-  (well, zones) = (well_with([]), [long_zone, span(700, 750)])
+  (well, zones) = (well_with([]), [long_zone, zone(700, 750)])
   [lower, upper] = plan(well, job_with(500), zones) else panic("they aren't merged")
   expect lower == row_for(well, long_zone, 500)
   expect upper.plug == span(650, 800) and sacks_of(upper) == [55]
   expect plan(well, job_with(none), zones) is [merged] and merged.plug == span(650, 1900)
 
   // The last stage's cement sets at 859.23 ft.
-  expect plan(well, job_with(500), [long_zone, span(700, 809.22)]).size == 2
-  expect plan(well, job_with(500), [long_zone, span(700, 809.23)]).size == 1
+  expect plan(well, job_with(500), [long_zone, zone(700, 809.22)]).size == 2
+  expect plan(well, job_with(500), [long_zone, zone(700, 809.23)]).size == 1
 }
 
 test "spare cement that's circulated out merges nothing, even if it stood in the next plug" {
-  rows = plan(well_with([]), job_with(250.01), [short_zone, span(900, 940)])
+  rows = plan(well_with([]), job_with(250.01), [short_zone, zone(900, 940)])
   expect rows.map(row => row.plug) == [span(1000, 1200), span(850, 990)]
   expect rows[0].stages()[0].pumping.top_pipe_out < 990
 }
 
 test "a merged plug is staged afresh" {
-  [row] = plan(well_with([]), job_with(500), [long_zone, span(700, 810)]) else panic("they merge")
+  [row] = plan(well_with([]), job_with(500), [long_zone, zone(700, 810)]) else panic("they merge")
   expect row.plug == span(650, 1900)
   expect joints(row) == [1501.72, 1103.44, 699.29] and sacks_of(row) == [137, 137, 141, 18]
 }
 
 test "a joint that was held down by a plug's top isn't kept once that plug is merged" {
   well = well_with([])
-  rows = plan(well, job_with(250.01), [short_zone, span(900, 949)])
-  expect rows == [row_for(well, span(900, 1150), 250.01)] and joints(rows[0])[0] < 1020
+  rows = plan(well, job_with(250.01), [short_zone, zone(900, 949)])
+  expect rows == [row_for(well, zone(900, 1150), 250.01)] and joints(rows[0])[0] < 1020
 }
 
 test "a gap that only one long stage would rise into doesn't refuse a staged plug" {

@@ -37,7 +37,7 @@ static const plugs_Job job = {
 };
 
 static const char *const zone_names[] = {"surface", "casing shoe", "brine", "gas", "oil"};
-static const plugs_Span zones[] = {
+static const plugs_Zone zones[] = {
   {.top = FEET(0), .bottom = FEET(10)},
   {.top = FEET(590), .bottom = FEET(610)},
   {.top = FEET(980), .bottom = FEET(1020)},
@@ -98,7 +98,7 @@ static void print_row(const plugs_Row *row) {
 // status, where the plain function would abort.
 static bool print_plan(const plugs_Well *well) {
   plugs_RowListOrBadZone table;
-  if (plugs_try_plan(NULL, well, &job, (plugs_SpanSlice){zones, COUNT(zones)}, &table) != plugs_RETURNED) {
+  if (plugs_try_plan(NULL, well, &job, (plugs_ZoneSlice){zones, COUNT(zones)}, &table) != plugs_RETURNED) {
     fprintf(stderr, "Bad job: %s\n", plugs_stopped());
     return false;
   }

@@ -13,7 +13,7 @@ enum { FOOT = 100, THREADS = 4 };
 
 static const plugs_Hole usual_hole = {.total_depth = 2000 * FOOT, .washout_diameter = 12000, .max_gap = 1000 * FOOT};
 static const plugs_Reading usual_log[] = {{0, 8500}, {500 * FOOT, -999250}, {1000 * FOOT, 8500}, {1500 * FOOT, 8500}};
-static const plugs_Span usual_zone = {.top = 1050 * FOOT, .bottom = 1150 * FOOT};
+static const plugs_Zone usual_zone = {.top = 1050 * FOOT, .bottom = 1150 * FOOT};
 static const plugs_Job usual_job = {
   .pipe = {.outside = 2875, .inside = 2441},
   .cement = {.sack_yield = 1150, .excess_percent = 0},
@@ -48,8 +48,8 @@ static plugs_Well build(plugs_Hole hole, const plugs_Reading *readings, size_t c
   return well.ok;
 }
 
-static plugs_RowList plan(const plugs_Well *well, plugs_Job job, const plugs_Span *zones, size_t count) {
-  plugs_RowListOrBadZone table = plugs_plan(well, &job, (plugs_SpanSlice){zones, count});
+static plugs_RowList plan(const plugs_Well *well, plugs_Job job, const plugs_Zone *zones, size_t count) {
+  plugs_RowListOrBadZone table = plugs_plan(well, &job, (plugs_ZoneSlice){zones, count});
   EXPECT(table.kind == plugs_RowListOrBadZone_ok);
   return table.ok;
 }
@@ -78,14 +78,14 @@ static void test_failures_name_what_is_wrong(const plugs_Well *well) {
   EXPECT(bad.failed.out_of_order == 1);
   EXPECT(says(plugs_BadLog_message(&bad.failed), "reading 2 isn't deeper than the one before it"));
 
-  plugs_Span deep = {.top = 0, .bottom = 2001 * FOOT};
-  plugs_RowListOrBadZone table = plugs_plan(well, &usual_job, (plugs_SpanSlice){&deep, 1});
+  plugs_Zone deep = {.top = 0, .bottom = 2001 * FOOT};
+  plugs_RowListOrBadZone table = plugs_plan(well, &usual_job, (plugs_ZoneSlice){&deep, 1});
   EXPECT(table.kind == plugs_RowListOrBadZone_failed);
   EXPECT(says(plugs_BadZone_message(&table.failed), "zone 1 goes below the total depth"));
 }
 
 static void test_a_bad_zone_is_named_whatever_its_numbers_are(const plugs_Well *well) {
-  const struct { plugs_Span zone; const char *words; } cases[] = {
+  const struct { plugs_Zone zone; const char *words; } cases[] = {
     {{1510 * FOOT, 1500 * FOOT}, "zone 2's top isn't above its bottom"},
     {{1500 * FOOT, 1500 * FOOT}, "zone 2's top isn't above its bottom"},
     {{2500 * FOOT, -5 * FOOT}, "zone 2's top isn't above its bottom"},
@@ -98,9 +98,9 @@ static void test_a_bad_zone_is_named_whatever_its_numbers_are(const plugs_Well *
     {{1500 * FOOT, 1510 * FOOT}, "zone 3 goes below the total depth"},
   };
   for (size_t i = 0; i < sizeof cases / sizeof *cases; i++) {
-    plugs_Span zones[] = {{400 * FOOT, 410 * FOOT}, cases[i].zone, {1990 * FOOT, 2010 * FOOT}};
+    plugs_Zone zones[] = {{400 * FOOT, 410 * FOOT}, cases[i].zone, {1990 * FOOT, 2010 * FOOT}};
     plugs_RowListOrBadZone table;
-    EXPECT(plugs_try_plan(NULL, well, &usual_job, (plugs_SpanSlice){zones, 3}, &table) == plugs_RETURNED);
+    EXPECT(plugs_try_plan(NULL, well, &usual_job, (plugs_ZoneSlice){zones, 3}, &table) == plugs_RETURNED);
     EXPECT(table.kind == plugs_RowListOrBadZone_failed);
     EXPECT(says(plugs_BadZone_message(&table.failed), cases[i].words));
   }
@@ -117,9 +117,9 @@ static void test_an_empty_log_is_one_gap(void) {
   plugs_drop_Well(&well);
 }
 
-static bool is_rejected(const plugs_Well *well, plugs_Job job, plugs_Span zone) {
+static bool is_rejected(const plugs_Well *well, plugs_Job job, plugs_Zone zone) {
   plugs_RowListOrBadZone table;
-  return plugs_try_plan(NULL, well, &job, (plugs_SpanSlice){&zone, 1}, &table) != plugs_RETURNED;
+  return plugs_try_plan(NULL, well, &job, (plugs_ZoneSlice){&zone, 1}, &table) != plugs_RETURNED;
 }
 
 static void test_numbers_out_of_range_are_rejected(const plugs_Well *well) {
@@ -131,8 +131,8 @@ static void test_numbers_out_of_range_are_rejected(const plugs_Well *well) {
   jobs[4].placing.seat = 0;
   for (size_t i = 0; i < sizeof jobs / sizeof *jobs; i++) EXPECT(is_rejected(well, jobs[i], usual_zone));
   EXPECT(!is_rejected(well, limited_to(1), usual_zone) && !is_rejected(well, limited_to(100000 * FOOT), usual_zone));
-  EXPECT(is_rejected(well, usual_job, (plugs_Span){.top = 200, .bottom = 100}));
-  EXPECT(is_rejected(well, usual_job, (plugs_Span){.top = INT64_MIN, .bottom = INT64_MAX}));
+  EXPECT(is_rejected(well, usual_job, (plugs_Zone){.top = 200, .bottom = 100}));
+  EXPECT(is_rejected(well, usual_job, (plugs_Zone){.top = INT64_MIN, .bottom = INT64_MAX}));
 
   plugs_WellOrBadLog unused;
   EXPECT(plugs_try_Well_new(NULL, &(plugs_Hole){0}, (plugs_ReadingSlice){usual_log, 4}, &unused) != plugs_RETURNED);
@@ -214,8 +214,8 @@ static void test_the_largest_log(plugs_CasingOrNone casing) {
   plugs_Decimal2OrNoVolume volume = plugs_Well_barrels_in(&well, &(plugs_Span){.top = 0, .bottom = DEPTH});
   EXPECT(volume.kind == plugs_Decimal2OrNoVolume_ok && volume.ok == 388570520);
 
-  static plugs_Span zones[ZONES];
-  for (int i = 0; i < ZONES; i++) zones[i] = (plugs_Span){.top = (10 * i + 4) * FOOT, .bottom = (10 * i + 6) * FOOT};
+  static plugs_Zone zones[ZONES];
+  for (int i = 0; i < ZONES; i++) zones[i] = (plugs_Zone){.top = (10 * i + 4) * FOOT, .bottom = (10 * i + 6) * FOOT};
 
   plugs_Job job = usual_job;
   job.placing = (plugs_Placing){.margin = FOOT, .seat = FOOT, .max_shift = 0};
@@ -250,8 +250,8 @@ static double planning_cost(plugs_Hole hole, plugs_Job job) {
   static plugs_Reading readings[LONG_READINGS];
   for (int i = 0; i < LONG_READINGS; i++) readings[i] = (plugs_Reading){.depth = i * LONG_STEP, .diameter = 8500};
 
-  plugs_Span zones[MANY_ZONES];
-  for (int i = 0; i < MANY_ZONES; i++) zones[i] = (plugs_Span){.top = (100 * i + 45) * FOOT, .bottom = (100 * i + 55) * FOOT};
+  plugs_Zone zones[MANY_ZONES];
+  for (int i = 0; i < MANY_ZONES; i++) zones[i] = (plugs_Zone){.top = (100 * i + 45) * FOOT, .bottom = (100 * i + 55) * FOOT};
 
   clock_t started = clock();
   plugs_Well well = build(hole, readings, LONG_READINGS);
