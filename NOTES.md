@@ -23,6 +23,7 @@ None.
     scale.
 14. A refusal blames my smallest batch exactly when the plug can't be staged and that batch alone stands too
     long.
+15. Every list with a bad zone gives an error that names the first one.
 
 ## Other rules
 - The casing and the open hole each have their own gaps, which include the stretches from their top to
@@ -38,6 +39,8 @@ None.
 - A tight reading exactly at the shoe is named at its own depth.
 - A reading whose diameter is zero or less is skipped, whatever its depth. Any other that's out of order,
   repeats a depth or is outside the hole fails the whole log.
+- A job's settings are checked before its zones, so a call that has both wrong only gives the status for the
+  setting.
 - A seat lies outside its zone, so a seat that's longer than the margin serves as the margin. At the
   surface or the bottom it can run into the zone, and a hole that's shorter than the seat has to be sound
   throughout.

@@ -34,11 +34,7 @@ export fn plan(well: Well, job: Job, zones: [Zone]) -> List<Row> fails BadZone {
 
   // **The first bad zone is named,** whatever its numbers are.
   claim succeeds == every zone in zones { is_good(well, zone) }
-  claim if fails BadZone { index, fault } {
-    index < zones.size
-      and is_first_fault(well, zones[index], fault)
-      and every zone in zones[..index] { is_good(well, zone) }
-  }
+  claim if fails bad { is_first_bad_zone(well, zones, bad) }
 
   // **Coverage.**
   claim if succeeds {
@@ -163,9 +159,7 @@ export fn plan(well: Well, job: Job, zones: [Zone]) -> List<Row> fails BadZone {
     }
   }
 
-  if zones.find_where(zone => zone.bottom > well.total_depth) is some(index) {
-    fail BadZone { index, fault: :below_total_depth }
-  }
+  check_zones(well, zones)
 
   places = zones.map(zone => job.placing.place(well, zone)).sorted_by(place => -place.bottom)
   rows = merge(well, job, places)
@@ -178,6 +172,17 @@ export fn plan(well: Well, job: Job, zones: [Zone]) -> List<Row> fails BadZone {
   }
 
   rows
+}
+
+fn check_zones(well: Well, zones: [Zone]) fails BadZone {
+  claim succeeds == every zone in zones { is_good(well, zone) }
+  claim if fails bad { is_first_bad_zone(well, zones, bad) }
+
+  for index, zone in zones {
+    if zone.top >= zone.bottom { fail BadZone { index, fault: :top_not_above_bottom } }
+    if zone.top < 0 { fail BadZone { index, fault: :above_surface } }
+    if zone.bottom > well.total_depth { fail BadZone { index, fault: :below_total_depth } }
+  }
 }
 
 // Works up the hole, since how high a plug's cement stands decides whether it meets the next.
@@ -238,6 +243,12 @@ fn merge(well: Well, job: Job, places: [Span]) -> List<Row> {
 // The rest of this file is the terms and lemmas that the claims use.
 
 spec fn is_good(well: Well, zone: Zone) -> Bool { 0 <= zone.top < zone.bottom <= well.total_depth }
+
+spec fn is_first_bad_zone(well: Well, zones: [Zone], bad: BadZone) -> Bool {
+  bad.index < zones.size
+    and is_first_fault(well, zones[bad.index], bad.fault)
+    and every zone in zones[..bad.index] { is_good(well, zone) }
+}
 
 spec fn is_first_fault(well: Well, zone: Zone, fault: ZoneFault) -> Bool {
   match fault {

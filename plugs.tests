@@ -65,6 +65,24 @@ test "a zone below the bottom fails the whole plan" {
   }
 }
 
+fn complaint_about(top: Feet, bottom: Feet) -> Text? {
+  (well, zones) = (well_with([]), [zone(400, 410), zone(top, bottom), zone(1990, 2010)])
+  _ = plan(well, usual_job, zones) catch bad { return bad.message() }
+  none
+}
+
+test complaint_about {
+  1510, 1500    => "zone 2's top isn't above its bottom"
+  1500, 1500    => "zone 2's top isn't above its bottom"
+  2500, -5      => "zone 2's top isn't above its bottom"
+  -5, 10        => "zone 2 starts above the surface"
+  -5, 2500      => "zone 2 starts above the surface"
+  -0.01, 0      => "zone 2 starts above the surface"
+  1990, 150_000 => "zone 2 goes below the total depth"
+  1500, 1510    => "zone 3 goes below the total depth"
+  0, 0.01       => "zone 3 goes below the total depth"
+}
+
 test "a tight reading refuses the plugs below it, even if it's alone between two long gaps" {
   well = well_with([(480, 520, 0), (500, 501, 2)])
   expect plan(well, usual_job, [zone(1050, 1150)])

@@ -94,7 +94,7 @@ static void print_row(const plugs_Row *row) {
   putchar('\n');
 }
 
-// Returns whether there's a table. A number that's out of range makes a plugs_try_ function give a
+// Returns whether there's a table. A setting that's out of range makes a plugs_try_ function give a
 // status, where the plain function would abort.
 static bool print_plan(const plugs_Well *well) {
   plugs_RowListOrBadZone table;

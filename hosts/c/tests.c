@@ -85,23 +85,23 @@ static void test_failures_name_what_is_wrong(const plugs_Well *well) {
 }
 
 static void test_a_bad_zone_is_named_whatever_its_numbers_are(const plugs_Well *well) {
-  const struct { plugs_Zone zone; const char *words; } cases[] = {
-    {{1510 * FOOT, 1500 * FOOT}, "zone 2's top isn't above its bottom"},
-    {{1500 * FOOT, 1500 * FOOT}, "zone 2's top isn't above its bottom"},
-    {{2500 * FOOT, -5 * FOOT}, "zone 2's top isn't above its bottom"},
-    {{INT64_MAX, INT64_MIN}, "zone 2's top isn't above its bottom"},
-    {{-5 * FOOT, 10 * FOOT}, "zone 2 starts above the surface"},
-    {{-5 * FOOT, 2500 * FOOT}, "zone 2 starts above the surface"},
-    {{INT64_MIN, INT64_MAX}, "zone 2 starts above the surface"},
-    {{1990 * FOOT, 150000 * FOOT}, "zone 2 goes below the total depth"},
-    {{INT64_MAX - 1, INT64_MAX}, "zone 2 goes below the total depth"},
-    {{1500 * FOOT, 1510 * FOOT}, "zone 3 goes below the total depth"},
+  const struct { plugs_Zone zone; int fault; const char *words; } cases[] = {
+    {{1510 * FOOT, 1500 * FOOT}, plugs_ZoneFault_top_not_above_bottom, "zone 2's top isn't above its bottom"},
+    {{1500 * FOOT, 1500 * FOOT}, plugs_ZoneFault_top_not_above_bottom, "zone 2's top isn't above its bottom"},
+    {{2500 * FOOT, -5 * FOOT}, plugs_ZoneFault_top_not_above_bottom, "zone 2's top isn't above its bottom"},
+    {{INT64_MAX, INT64_MIN}, plugs_ZoneFault_top_not_above_bottom, "zone 2's top isn't above its bottom"},
+    {{-5 * FOOT, 10 * FOOT}, plugs_ZoneFault_above_surface, "zone 2 starts above the surface"},
+    {{-5 * FOOT, 2500 * FOOT}, plugs_ZoneFault_above_surface, "zone 2 starts above the surface"},
+    {{INT64_MIN, INT64_MAX}, plugs_ZoneFault_above_surface, "zone 2 starts above the surface"},
+    {{1990 * FOOT, 150000 * FOOT}, plugs_ZoneFault_below_total_depth, "zone 2 goes below the total depth"},
+    {{INT64_MAX - 1, INT64_MAX}, plugs_ZoneFault_below_total_depth, "zone 2 goes below the total depth"},
+    {{1500 * FOOT, 1510 * FOOT}, plugs_ZoneFault_below_total_depth, "zone 3 goes below the total depth"},
   };
   for (size_t i = 0; i < sizeof cases / sizeof *cases; i++) {
     plugs_Zone zones[] = {{400 * FOOT, 410 * FOOT}, cases[i].zone, {1990 * FOOT, 2010 * FOOT}};
     plugs_RowListOrBadZone table;
     EXPECT(plugs_try_plan(NULL, well, &usual_job, (plugs_ZoneSlice){zones, 3}, &table) == plugs_RETURNED);
-    EXPECT(table.kind == plugs_RowListOrBadZone_failed);
+    EXPECT(table.kind == plugs_RowListOrBadZone_failed && table.failed.fault == cases[i].fault);
     EXPECT(says(plugs_BadZone_message(&table.failed), cases[i].words));
   }
 }
@@ -131,8 +131,10 @@ static void test_numbers_out_of_range_are_rejected(const plugs_Well *well) {
   jobs[4].placing.seat = 0;
   for (size_t i = 0; i < sizeof jobs / sizeof *jobs; i++) EXPECT(is_rejected(well, jobs[i], usual_zone));
   EXPECT(!is_rejected(well, limited_to(1), usual_zone) && !is_rejected(well, limited_to(100000 * FOOT), usual_zone));
-  EXPECT(is_rejected(well, usual_job, (plugs_Zone){.top = 200, .bottom = 100}));
-  EXPECT(is_rejected(well, usual_job, (plugs_Zone){.top = INT64_MIN, .bottom = INT64_MAX}));
+
+  plugs_Decimal2OrNoVolume volume;
+  EXPECT(plugs_try_Well_barrels_in(NULL, well, &(plugs_Span){.top = 200, .bottom = 100}, &volume) != plugs_RETURNED);
+  EXPECT(plugs_try_Well_barrels_in(NULL, well, &(plugs_Span){.top = INT64_MIN, .bottom = INT64_MAX}, &volume) != plugs_RETURNED);
 
   plugs_WellOrBadLog unused;
   EXPECT(plugs_try_Well_new(NULL, &(plugs_Hole){0}, (plugs_ReadingSlice){usual_log, 4}, &unused) != plugs_RETURNED);
