@@ -44,9 +44,17 @@ dist/c/plugs.h describes every field.
 - **A job may give its smallest batch,** as `cement.min_batch`, from 1 to 1,000 sacks. A stage that would have
   fewer is raised to it, and its `added_sacks` says how many of its `sacks` were added. For no smallest
   batch, leave `is_some` false, since a value of 0 is out of range.
-- **Use the `plugs_try_` forms,** as the planner does. If a setting or a zone is out of its range, they
-  return a status, where the plain forms abort.
-- **Free each result** with its `plugs_drop_` function. Threads can share a well.
+- **Use the `plugs_try_` forms,** as the planner does. If a setting is out of its range, they return a status,
+  where the plain forms abort.
+- **Don't let a well share a `plugs_Heap` with its plans.** A call that's stopped frees everything in its heap,
+  so one bad setting, such as a batch of 1,001, would free the well and any earlier tables. The next good job
+  would get `plugs_HEAP_LOST`, and no table. A bad span for `barrels_in` does the same. To keep the well, do
+  either of these:
+  - Pass NULL for every heap, as the planner does.
+  - Build the well with NULL, or with a heap that only builds and frees it. Give each plan a new heap,
+    `plugs_Heap heap = {0}`, and call `plugs_free_heap(&heap)` when you're done with its table.
+- **Free each result** with its `plugs_drop_` function, or with `plugs_try_drop_` and its heap if it has one.
+  Threads can share a well.
 
 ## How it plans
 1. Each depth takes the diameter of the nearest reading on its own side of the shoe, which bridges gaps of

@@ -192,6 +192,45 @@ static void test_the_calipers_limits_are_diameters_in_order(void) {
   EXPECT(is_in_range(given(200000), unset) && is_in_range(unset, given(1)));
 }
 
+// The table is left in the heap.
+static plugs_TryStatus plan_in(plugs_Heap *heap, const plugs_Well *well, plugs_Job job) {
+  plugs_RowListOrBadZone table;
+  plugs_TryStatus status = plugs_try_plan(heap, well, &job, (plugs_ZoneSlice){&usual_zone, 1}, &table);
+  if (status == plugs_RETURNED) EXPECT(table.kind == plugs_RowListOrBadZone_ok && table.ok.data[0].outcome.planned.sacks == 69);
+  return status;
+}
+
+static plugs_Well build_in(plugs_Heap *heap) {
+  plugs_WellOrBadLog well;
+  EXPECT(plugs_try_Well_new(heap, &usual_hole, (plugs_ReadingSlice){usual_log, 4}, &well) == plugs_RETURNED);
+  EXPECT(well.kind == plugs_WellOrBadLog_ok);
+  return well.ok;
+}
+
+static void test_a_bad_setting_loses_a_well_that_shares_its_heap(void) {
+  plugs_Heap heap = {0};
+  plugs_Well well = build_in(&heap);
+  EXPECT(plan_in(&heap, &well, usual_job) == plugs_RETURNED);
+  EXPECT(plan_in(&heap, &well, mixing_at_least(1001)) == plugs_PANICKED && heap.size == 0);
+  EXPECT(plan_in(&heap, &well, usual_job) == plugs_HEAP_LOST);
+}
+
+// These are the ways that README.md gives to keep it.
+static void test_a_well_outlives_a_bad_setting_in_another_heap(plugs_Heap *own_heap) {
+  plugs_Well well = build_in(own_heap);
+  const plugs_Job jobs[] = {usual_job, mixing_at_least(1001), usual_job};
+  for (int i = 0; i < 3; i++) {
+    plugs_Heap heap = {0};
+    EXPECT(plan_in(&heap, &well, jobs[i]) == (i == 1 ? plugs_PANICKED : plugs_RETURNED));
+    plugs_free_heap(&heap);
+  }
+
+  EXPECT(is_rejected(&well, mixing_at_least(1001), usual_zone));
+  expect_usual_plan(&well);
+  EXPECT(plugs_try_drop_Well(own_heap, &well) == plugs_RETURNED);
+  if (own_heap) plugs_free_heap(own_heap);
+}
+
 static void *plan_repeatedly(void *well) {
   for (int i = 0; i < 2000; i++) expect_usual_plan(well);
   return NULL;
@@ -313,6 +352,9 @@ int main(void) {
   test_the_calipers_limits_are_diameters_in_order();
   test_threads_can_share_a_well(&well);
   plugs_drop_Well(&well);
+  test_a_bad_setting_loses_a_well_that_shares_its_heap();
+  test_a_well_outlives_a_bad_setting_in_another_heap(NULL);
+  test_a_well_outlives_a_bad_setting_in_another_heap(&(plugs_Heap){0});
   test_the_largest_log((plugs_CasingOrNone){.is_some = false});
   test_the_largest_log(cased_to(50000 * FOOT, 200000));
   test_the_largest_log(cased_to(100000 * FOOT, 200000));
