@@ -13,6 +13,8 @@ static const plugs_Hole hole = {
   .casing = {.is_some = true, .value = {.shoe = FEET(600), .inside = INCHES(8.921)}},
   .washout_diameter = INCHES(12),
   .max_gap = FEET(100),
+  .closed_diameter = {.is_some = true, .value = INCHES(3.5)},
+  .full_reach = {.is_some = true, .value = INCHES(22)},
 };
 
 // A real log has a reading every few inches, and a max_gap of a few feet.

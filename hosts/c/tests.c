@@ -283,6 +283,29 @@ static void test_the_largest_log(plugs_CasingOrNone casing) {
   plugs_drop_Well(&well);
 }
 
+// Every second reading is off the scale, which leaves the most stretches that such readings can.
+static void test_the_largest_log_that_goes_off_the_scale(void) {
+  enum { DEPTH = 100000 * FOOT };
+  const plugs_Decimal3 diameters[] = {8500, 3500, 8500, 16000};
+  plugs_Reading *readings = malloc((DEPTH + 1) * sizeof *readings);
+  EXPECT(readings);
+  for (int at = 0; at <= DEPTH; at++) readings[at] = (plugs_Reading){.depth = at, .diameter = diameters[at % 4]};
+  plugs_Hole hole = usual_hole;
+  hole.total_depth = DEPTH;
+  hole.closed_diameter = given(3500);
+  hole.full_reach = given(16000);
+  plugs_Well well = build(hole, readings, DEPTH + 1);
+  free(readings);
+
+  plugs_RowList rows = plan(&well, usual_job, &(plugs_Zone){.top = 0, .bottom = DEPTH}, 1);
+  EXPECT(rows.size == 1 && rows.data[0].outcome.kind == plugs_Outcome_refused);
+  plugs_Refusal *refusal = &rows.data[0].outcome.refused;
+  EXPECT(refusal->kind == plugs_Refusal_unmeasured && refusal->unmeasured.size == DEPTH / 2);
+  for (int i = 0; i < DEPTH / 2; i++) EXPECT(refusal->unmeasured.data[i].top == 2 * i && refusal->unmeasured.data[i].bottom == 2 * i + 2);
+  plugs_drop_RowList(&rows);
+  plugs_drop_Well(&well);
+}
+
 enum { LONG_DEPTH = 100000 * FOOT, LONG_STEP = 20, LONG_READINGS = LONG_DEPTH / LONG_STEP + 1, MANY_ZONES = 1000 };
 
 // Plans a long log of even hole, and returns how many times longer that took than building its well.
@@ -358,6 +381,7 @@ int main(void) {
   test_the_largest_log((plugs_CasingOrNone){.is_some = false});
   test_the_largest_log(cased_to(50000 * FOOT, 200000));
   test_the_largest_log(cased_to(100000 * FOOT, 200000));
+  test_the_largest_log_that_goes_off_the_scale();
   test_no_job_reads_the_log_for_each_zone();
   test_a_growing_plug_is_not_staged_in_full_for_each_zone();
 }
