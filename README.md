@@ -38,6 +38,11 @@ dist/c/plugs.h describes every field.
 
 - **Numbers are scaled integers.** Feet and barrels count hundredths, and inches and cubic feet count
   thousandths, so 8.5 in is 8500. Depths go to 100,000 ft and diameters to 200 in.
+- **Give the caliper's limits,** as the hole's `closed_diameter` and `full_reach`. You may give either or both,
+  and the first must be less than the second. A reading at or beyond one is off the scale, and isn't believed.
+- **A zone is a `plugs_Zone`,** and may be any two numbers. If any is bad, the plan fails with the `index` of the
+  first, and its `fault`. That's the first of these that's true: `top_not_above_bottom`, `above_surface`,
+  `below_total_depth`.
 - **A planned row has its total `sacks` and its `stages`,** deepest first. Each stage has its depths, what
   to pump, and `is_unseated`, which tells the crew to tag it before going on. A plug is one stage unless the
   job gives `max_column`, the longest column of cement that the pipe may stand in.
@@ -59,6 +64,9 @@ dist/c/plugs.h describes every field.
 ## How it plans
 1. Each depth takes the diameter of the nearest reading on its own side of the shoe, which bridges gaps of
    up to `max_gap`. A reading exactly at the shoe only counts for whether the pipe passes.
+   - Around a reading that's off the scale, the rock or casing is unmeasured, however short that stretch is. It
+     runs to the nearest readings on the scale, on that side of the shoe, or else to that side's end. The
+     reading still stops a pipe that's no narrower.
    - Rock wider than `washout_diameter` is badly washed out. A longer gap in the open hole is unmeasured.
    - Casing that reads more than 1 in wider or narrower than its `inside` is damaged. A longer gap with a
      damaged reading at either end is unmeasured. Any other, and casing with no readings, is sound casing
@@ -78,12 +86,18 @@ dist/c/plugs.h describes every field.
 6. A plug is refused if it crosses an unmeasured stretch, if the pipe can't reach its bottom, or if an end
    has no seat. It's also refused if, before some stage, the cement for all that's left would rise into an
    unmeasured stretch that's less than `max_column` above that stage's bottom, or if step 4 has no joint.
+   That last reason is `batch_too_long` if the smallest batch alone would stand longer than `max_column` from
+   the stage's bottom, and otherwise `cannot_stage`.
 
 [NOTES.md](NOTES.md) has the choices that were made where the spec is silent.
 
 ## Limits
-- **It can't tell a closed caliper or a change of casing size from damage.** Readings that shouldn't count
-  have to be left out, or passed as zero.
+- **Without `closed_diameter` and `full_reach`, a caliper that's closed or at full reach is believed.** The hole
+  may be much wider than it reads, so the sacks can fall short with no warning.
+- **A caliper that's only partly open is believed, even with those settings.** So is one whose closed reading
+  drifts just above `closed_diameter`, or whose arms stop just short of `full_reach`.
+- **It can't tell a change of casing size from damage.** Readings that shouldn't count have to be left out, or
+  passed as zero.
 - **A sparse log doesn't show wear.** Between sound readings that are more than `max_gap` apart, the casing's
   diameter is taken to be `inside`, even if both read up to 1 in wider or narrower. If it's really wider, the
   sacks can fall short. If it's narrower, the column is longer than planned, and the water goes past balance.
@@ -95,7 +109,7 @@ dist/c/plugs.h describes every field.
   plan takes that cement to be gone, even where it stood in the depths of another plug.
 - **A smallest batch can merge or refuse a plug,** since its added sacks stand higher. They may reach the next
   plug or an unmeasured stretch. If the batch alone would stand longer than `max_column`, the plug can't be
-  staged.
+  staged, and the refusal says so. A merge, or a refusal for an unmeasured stretch, doesn't mention the batch.
 
 ## What's proved
 These hold for the values that the library returns, on every input that's in range. They take two things on
@@ -105,14 +119,18 @@ trust, and [Limits](#limits) says more about both:
   with the pipe out.
 
 **The hole**
-- It's built as step 1 says, and each unmeasured stretch runs the whole way between two readings, or to
-  an end of the casing or the open hole.
+- It's built as step 1 says, and each unmeasured stretch runs the whole way between two readings on the
+  scale, or to an end of the casing or the open hole.
+- No sacks, water or volume are worked out from a reading that's off the scale. No measured hole has its
+  diameter from one, or even touches one, unless that's exactly at the shoe.
 - No plug is planned below a reading that's too tight for the pipe, whether it's in the casing, at the shoe
   or in the open hole.
 - No seat runs across a damaged or washed-out reading, except for a bottom at total depth. The hole just
   above such a reading has that reading's diameter, or else is unmeasured.
 - A log is only refused if its shoe is too deep or a reading is wrong, and the error names the first such
-  reading. Zones are only refused if one goes below total depth, and the error names the first.
+  reading.
+- Zones are refused exactly when one is bad, whatever its numbers are. The error names the first, and the
+  first thing that's wrong with it.
 - `barrels_in` gives the volume of any measured span in the hole, to the nearest 0.01 barrel.
 
 **Where plugs go**
@@ -147,7 +165,8 @@ trust, and [Limits](#limits) says more about both:
   refused, and names them all, from the surface down. If it's refused because its cement would rise into one,
   it names the first that the cement meets.
 - A plug is refused only for a reason in step 6, and gives the first in the order that NOTES.md lists.
-- A plug that can't be staged names the bottom of the stage that has no joint.
+- A plug that can't be staged names the bottom of the stage that has no joint. It blames the smallest batch
+  exactly when that alone would stand longer than `max_column` from there.
 - A tight hole is named at the first depth that the pipe can't pass.
 - A refusal for no seat names all the depths that the end's seat could have been in, and there's no seat
   anywhere in them. A bottom that can reach total depth is never refused for this.
@@ -155,23 +174,24 @@ trust, and [Limits](#limits) says more about both:
 Building a well and planning always end, and nothing panics, unless memory runs out.
 
 ## What's checked at run time
-The ranges of the settings and the zones, on each call from C. A zone is out of range if it's upside down, has
-no length, or is outside 0 to 100,000 ft. The status doesn't say which zone it was.
+The ranges of the settings, and of the span for `barrels_in`, on each call from C. A span is out of range if it's
+upside down, has no length, or is outside 0 to 100,000 ft.
 
 ## What's only tested
 - The constants for pi, feet and barrels, which the proofs take as given. Tests compare them with
   figures that were worked out separately, and check that the sacks are enough by the real pi.
-- That the table is the same when the zones are reversed or repeated.
+- That the table is the same when the zones are reversed or repeated, or when readings that are off the scale
+  are changed to others that stop the same pipe.
 - The messages.
-- The C interface, by [hosts/c/tests.c](hosts/c/tests.c). That includes the largest log, of ten million
-  readings, which takes about a second and 470 MB with 10,000 zones.
+- The C interface, by [hosts/c/tests.c](hosts/c/tests.c). That includes keeping a well after a bad setting,
+  and the largest log, of ten million readings, which takes about a second and 470 MB with 10,000 zones.
 - That planning doesn't read a long log again for each zone, whether it's sound, washed out, damaged or
   full of gaps. An end's search still takes about one step for each `seat` feet that it has to move, so
   it's slow with a tiny `seat` and a huge `max_shift`.
 - That a plug isn't staged in full for each zone that's merged into it. The most stages that there can be
   is ten million, which took a minute and 1 GB when it was run by hand.
 
-Two slow, plain models also check whole tables, on random wells, with and without `max_column` and
-`min_batch`. [tests/model.tests](tests/model.tests) looks at every 0.01 ft of a tiny one.
+Two slow, plain models also check whole tables, on random wells, with and without `max_column`, `min_batch` and
+the caliper's limits. [tests/model.tests](tests/model.tests) looks at every 0.01 ft of a tiny one.
 [tests/full_size.tests](tests/full_size.tests) draws wells of up to 20,000 ft with real bits and pipes,
 and others at the ends of each setting's range. No test uses a log from a real well.
