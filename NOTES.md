@@ -28,7 +28,7 @@ None.
 ## Other rules
 - The casing and the open hole each have their own gaps, which include the stretches from their top to
   their first reading, and from their last reading to their bottom. A short one of those takes the diameter
-  of its one reading. Open hole with no reading at all is unmeasured, however short it is.
+  of its one reading.
 - Two unmeasured stretches that meet at the shoe, or at one reading on the scale, are named as two.
 - The hole around a reading that's off the scale is unmeasured, however short that stretch is, in casing too.
   It runs between the nearest readings on the scale on that side of the shoe, or else to that side's end.
@@ -82,6 +82,8 @@ None.
 ### Settled by the owner
 - The pipe needs no clearance. Pipe of 2.875 in passes a hole of 2.876 in.
 - A seat may lie in a bridged gap, even where it has no reading at all.
+- A long gap between sound readings of the casing takes the casing's given diameter, and isn't marked.
+- Open hole with no reading at all is unmeasured, however short it is, even just below the shoe.
 - Two refused plugs aren't joined in order to seat them.
 - A plug never moves off its zone. Each end moves outward until it has a seat, and if there's none within
   reach, the plug is refused. A washout or damaged casing between the ends is filled.
@@ -91,9 +93,11 @@ None.
   that has to end there.
 - A plug crosses a stretch that only its cement rises into, even if that's only with the pipe in.
 - Plugs overlap if one's spare cement reaches the next, so they're merged. Only the last stage's counts, and
-  a merged plug is staged afresh from its bottom.
+  a merged plug is staged afresh from its bottom. They're merged even if added sacks are what reach the next
+  plug, and that one is refused.
 - The library doesn't search for other stages to avoid a refusal.
-- The crew circulates out a lower stage's spare cement, and the plan relies on that.
+- The crew circulates out a lower stage's spare cement, and the plan relies on that. The table doesn't flag
+  such cement, even where it stands in the next plug.
 - There's no spacer. The well is taken to be full of the same water that pushes the cement, so the cement
   balances when it's level inside and outside the pipe.
 - The units are feet, inches, barrels and cubic feet per sack. There's no metric form.

@@ -1,5 +1,14 @@
 # Reviews
 
+## What became of the cases below
+The owner has decided all nine, so none is open.
+
+- **1, 2, 4 and 8 are settled,** and stand as built. NOTES.md lists them under "Settled by the owner".
+- **3:** a smallest batch that alone stands too long is now a reason of its own.
+- **5:** any bad zone is now named.
+- **6 and 7:** a hole may now give its caliper's limits, and readings at them leave the hole unmeasured.
+- **9:** README.md now warns of it, and says how to keep the well.
+
 ## 2027-01-08, of 68d0809: no bug found
 I called the released C library from a caller that isn't committed.
 
