@@ -122,7 +122,7 @@ trust, and [Limits](#limits) says more about both:
 - It's built as step 1 says, and each unmeasured stretch runs the whole way between two readings on the
   scale, or to an end of the casing or the open hole.
 - No sacks, water or volume are worked out from a reading that's off the scale. No measured hole has its
-  diameter from one, or even touches one, unless that's exactly at the shoe.
+  diameter from one. None even touches one, except for a reading that's exactly at the shoe.
 - No plug is planned below a reading that's too tight for the pipe, whether it's in the casing, at the shoe
   or in the open hole.
 - No seat runs across a damaged or washed-out reading, except for a bottom at total depth. The hole just
