@@ -449,6 +449,8 @@ proof fn off_scale_is_kept(well: Well, hole: Hole, readings: [Reading], reading:
   off_scale_is_unmeasured(hole, above, readings, reading)
   if reading.depth < well.total_depth {
     below = well.sections[well.sections.partition_point(s => s.span.bottom <= reading.depth)]
+
+    // This one is for a stretch that only begins at the reading.
     off_scale_is_unmeasured(hole, below, readings, reading)
   }
 }
