@@ -1,17 +1,12 @@
 // The owner's worked cases for a caliper at its limits, and others at the edges of the same rules.
 
 import ../plugs { plan }
-import ../src/cement { Cement }
-import ../src/placing { Zone }
-import ../src/row { Job, Row }
-import ../src/sample { span, usual_job, zone }
-import ../src/units { Barrels, Diameter, Inches, Span }
+import ../src/sample { span, zone }
+import ../src/units { Diameter, Inches }
 import ../src/well { Well }
-import ./cased_well { refused, well_with }
+import ./worked { medium_zone, plain_job, refused, row_for, sacks_and_water, thin_zone, well_with }
 
-const job = Job { ..usual_job, cement: Cement { sack_yield: 1.18, excess_percent: 20 } }
-const thin_zone = Zone { top: 1500, bottom: 1510 }
-const shoe_zone = Zone { top: 790, bottom: 810 }
+const shoe_zone = zone(790, 810)
 
 fn logged(
   changes: [(Int, Int, Inches)],
@@ -21,19 +16,9 @@ fn logged(
   well_with(changes, closed_diameter: closed_diameter, full_reach: full_reach)
 }
 
-fn row_for(well: Well, zone: Zone = thin_zone) -> Row {
-  [row] = plan(well, job, [zone]) else panic("one zone has one row")
-  row
-}
-
-fn sacks_and_water(row: Row) -> (Int, Barrels)? {
-  [stage] = row.stages() else return none
-  (stage.pumping.sacks, stage.pumping.water)
-}
-
 test "a washout that's read at full reach refuses its plug, and has no volume" {
   well = logged([(1480, 1530, 16)], closed_diameter: each(none, some(Diameter(3.5))))
-  [deep, shallow] = plan(well, job, [thin_zone, zone(1050, 1150)]) else panic("they aren't merged")
+  [deep, shallow] = plan(well, plain_job, [thin_zone, medium_zone]) else panic("they aren't merged")
   expect deep == refused(1450, 1560, :unmeasured([span(1479, 1531)]))
   expect well.barrels_in(span(1500, 1510)) fails :unmeasured([span(1479, 1531)])
   expect shallow.plug == span(1000, 1200) and sacks_and_water(shallow) == (69, 5.49)
@@ -41,7 +26,7 @@ test "a washout that's read at full reach refuses its plug, and has no volume" {
 
 test "a washout that's read short of full reach is believed" {
   well = logged([(1480, 1530, 16)], full_reach: each(none, some(Diameter(16.001))))
-  expect sacks_and_water(row_for(well)) == (93, 8.03)
+  expect sacks_and_water(row_for(well, thin_zone)) == (93, 8.03)
 }
 
 test "hole that's read with the caliper closed refuses its plug" {
@@ -55,22 +40,23 @@ test "a caliper that's only just open is believed" {
 }
 
 test "one reading that's off the scale isn't bridged, as a missing one is" {
-  expect row_for(logged([(1500, 1500, each(17, 3.5))]))
+  expect row_for(logged([(1500, 1500, each(17, 3.5))]), thin_zone)
     == refused(1450, 1560, :unmeasured([span(1499, 1501)]))
-  expect sacks_and_water(row_for(logged([(1500, 1500, each(0, -999.25))]))) == (38, 8.23)
+  expect sacks_and_water(row_for(logged([(1500, 1500, each(0, -999.25))]), thin_zone)) == (38, 8.23)
 }
 
 test "one reading on the scale parts two unmeasured stretches" {
-  expect row_for(logged([(1499, 1499, 16), (1501, 1501, 3.5)]))
+  expect row_for(logged([(1499, 1499, 16), (1501, 1501, 3.5)]), thin_zone)
     == refused(1450, 1560, :unmeasured([span(1498, 1500), span(1500, 1502)]))
 }
 
 test "a plug is refused if its cement would rise to a reading that's off the scale" {
-  expect row_for(logged([(1430, 1430, 16)])) == refused(1450, 1560, :unmeasured([span(1429, 1431)]))
+  expect row_for(logged([(1430, 1430, 16)]), thin_zone)
+    == refused(1450, 1560, :unmeasured([span(1429, 1431)]))
 }
 
 test "an end that moves across a reading that's off the scale makes the plug cross it" {
-  expect row_for(logged([(1455, 1455, 3.5)]))
+  expect row_for(logged([(1455, 1455, 3.5)]), thin_zone)
     == refused(1434, 1560, :unmeasured([span(1454, 1456)]))
 }
 
@@ -94,19 +80,19 @@ test "a reading that's off the scale leaves the other side of the shoe measured"
 
 test "a reading at the shoe that's off the scale only counts for the pipe" {
   expect sacks_and_water(row_for(logged([(800, 800, each(16, 3.5))]), shoe_zone)) == (43, 4.10)
-  expect row_for(logged([(800, 800, 2.875)])) == refused(1450, 1560, :too_tight(800))
+  expect row_for(logged([(800, 800, 2.875)]), thin_zone) == refused(1450, 1560, :too_tight(800))
 }
 
 test "a reading that's off the scale still stops a pipe that's no narrower" {
-  expect row_for(logged([(1000, 1000, 2.875)])) == refused(1450, 1560, :too_tight(1000))
-  expect sacks_and_water(row_for(logged([(1000, 1000, 2.876)]))) == (38, 8.23)
+  expect row_for(logged([(1000, 1000, 2.875)]), thin_zone) == refused(1450, 1560, :too_tight(1000))
+  expect sacks_and_water(row_for(logged([(1000, 1000, 2.876)]), thin_zone)) == (38, 8.23)
 }
 
 test "casing that's read off the scale stops a pipe if it was given as too tight" {
   well = well_with([(0, 799, 3), (400, 400, 16)], inside: 2.875, full_reach: 16)
-  expect row_for(well) == refused(1450, 1560, :too_tight(399))
+  expect row_for(well, thin_zone) == refused(1450, 1560, :too_tight(399))
 }
 
 test "the widest scale gives the usual plug" {
-  expect sacks_and_water(row_for(logged([], 0.001, 200))) == (38, 8.23)
+  expect sacks_and_water(row_for(logged([], 0.001, 200), thin_zone)) == (38, 8.23)
 }
