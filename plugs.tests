@@ -1,40 +1,40 @@
 import ./src/caliper { Hole, Reading }
 import ./src/cement { Cement }
-import ./src/sample { span, usual_job, well_with, zone }
+import ./src/sample { open_well, span, usual_job, zone }
 import ./src/units { Feet }
 
 fn plugs(rows: [Row]) -> List<Span> { rows.map(row => row.plug) }
 
 test "zones that are far apart get a plug each, deepest first" {
-  rows = plan(well_with([]), usual_job, [zone(500, 600), zone(1500, 1600), zone(1050, 1150)])
+  rows = plan(open_well([]), usual_job, [zone(500, 600), zone(1500, 1600), zone(1050, 1150)])
   expect plugs(rows) == [span(1450, 1650), span(1000, 1200), span(450, 650)]
   expect rows.all(row => row.outcome is :planned(schedule) and schedule.sacks == 69)
 }
 
-test "no zones need no plugs" { expect plan(well_with([]), usual_job, []).is_empty() }
+test "no zones need no plugs" { expect plan(open_well([]), usual_job, []).is_empty() }
 
 test "plugs that overlap, touch, repeat or lie inside one another are merged" {
   zones = [zone(500, 600), zone(1000, 1010), zone(700, 800), zone(500, 600), zone(850, 1100)]
-  expect plugs(plan(well_with([]), usual_job, zones)) == [span(450, 1150)]
+  expect plugs(plan(open_well([]), usual_job, zones)) == [span(450, 1150)]
 }
 
 test "plugs that only overlap once they've moved past a washout are merged" {
   zones = [zone(500, 600), zone(800, 900)]
-  expect plan(well_with([]), usual_job, zones).size == 2
-  expect plugs(plan(well_with([(640, 730, 20)]), usual_job, zones)) == [span(450, 950)]
+  expect plan(open_well([]), usual_job, zones).size == 2
+  expect plugs(plan(open_well([(640, 730, 20)]), usual_job, zones)) == [span(450, 950)]
 }
 
 test "a plug is merged with one that its spare cement would reach" {
   // The lower plug is from 1000 to 1200 ft, and its cement sets at 957.77 ft.
   job = Job { ..usual_job, cement: Cement { sack_yield: 1.15, excess_percent: 20 } }
-  well = well_with([])
+  well = open_well([])
   expect plugs(plan(well, job, [zone(1050, 1150), zone(800, 907.76)]))
     == [span(1000, 1200), span(750, 957.76)]
   expect plugs(plan(well, job, [zone(1050, 1150), zone(800, 907.77)])) == [span(750, 1200)]
 }
 
 test "an end that's merged away needs no seat" {
-  rows = plan(well_with([(500, 1000, 20)]), usual_job, [zone(500, 700), zone(750, 1000)])
+  rows = plan(open_well([(500, 1000, 20)]), usual_job, [zone(500, 700), zone(750, 1000)])
   expect rows is [row] and row.plug == span(450, 1050) and row.outcome is :planned(_)
 }
 
@@ -46,7 +46,7 @@ test "a hole that's washed out from the surface to the bottom gets no plug" {
 }
 
 test "a refused plug keeps its row, and the others are still planned" {
-  rows = plan(well_with([(1100, 1120, 0)]), usual_job, [
+  rows = plan(open_well([(1100, 1120, 0)]), usual_job, [
     zone(500, 600),
     zone(1050, 1150),
     zone(1500, 1600),
@@ -59,14 +59,14 @@ test "a refused plug keeps its row, and the others are still planned" {
 }
 
 test "a zone below the bottom fails the whole plan" {
-  expect plan(well_with([]), usual_job, [zone(0, 2000), zone(1900, 2000.01)]) fails BadZone {
+  expect plan(open_well([]), usual_job, [zone(0, 2000), zone(1900, 2000.01)]) fails BadZone {
     index: 1,
     fault: :below_total_depth,
   }
 }
 
 fn complaint_about(top: Feet, bottom: Feet) -> Text? {
-  (well, zones) = (well_with([]), [zone(400, 410), zone(top, bottom), zone(1990, 2010)])
+  (well, zones) = (open_well([]), [zone(400, 410), zone(top, bottom), zone(1990, 2010)])
   _ = plan(well, usual_job, zones) catch bad { return bad.message() }
   none
 }
@@ -84,7 +84,7 @@ test complaint_about {
 }
 
 test "a tight reading refuses the plugs below it, even if it's alone between two long gaps" {
-  well = well_with([(480, 520, 0), (500, 501, 2)])
+  well = open_well([(480, 520, 0), (500, 501, 2)])
   expect plan(well, usual_job, [zone(1050, 1150)])
     == [Row { plug: span(1000, 1200), outcome: :refused(:too_tight(500.5)) }]
   expect plan(well, usual_job, [zone(200, 300)]) is [above] and above.outcome is :planned(_)

@@ -1,10 +1,9 @@
-import ./sample { span, usual_job, well_with }
-import ./units { Inches }
+import ./sample { Change, open_well, span, usual_job }
 
 // The plug is from 1000 to 1200 ft, and in even hole its cement rises to 991.99 ft with the pipe
 // in.
-fn refusal(changes: [(Int, Int, Inches)]) -> Refusal? {
-  well = well_with(changes)
+fn refusal(changes: [Change]) -> Refusal? {
+  well = open_well(changes)
   row = usual_job.row_for(well, well.clear_depth(usual_job.pipe.outside), span(1000, 1200))
   if row.outcome is :refused(reason) { reason } else { none }
 }
@@ -27,7 +26,7 @@ test "a plug is refused if its cement rises into a long gap, even only with the 
 }
 
 test "only the first gap that the cement meets is named, however much cement there is" {
-  well = well_with([(950, 960, 0), (980, 992, 0), (1100, 1150, 200)])
+  well = open_well([(950, 960, 0), (980, 992, 0), (1100, 1150, 200)])
   job = Job { ..usual_job, cement: Cement { sack_yield: 1.15, excess_percent: 100 } }
   expect job.row_for(well, 2000, span(1000, 1200)).outcome
     == :refused(:unmeasured([span(979.5, 992.5)]))
@@ -51,8 +50,8 @@ test "a plug is refused if an end is in washed-out rock" {
 test "a gap comes first, if the same stage can't be staged either" {
   // The plug is too short for a joint, and its column would be about 33 ft.
   (job, plug) = (Job { ..usual_job, max_column: 31 }, span(1000, 1030))
-  expect job.row_for(well_with([]), 2000, plug).outcome == :refused(:cannot_stage(1030))
-  expect job.row_for(well_with([(980, 999, 0)]), 2000, plug).outcome
+  expect job.row_for(open_well([]), 2000, plug).outcome == :refused(:cannot_stage(1030))
+  expect job.row_for(open_well([(980, 999, 0)]), 2000, plug).outcome
     == :refused(:unmeasured([span(979.5, 999.5)]))
   expect Refusal.cannot_stage(1030).message()
     == "the plug can't be staged within the longest column from 1030.00 ft"

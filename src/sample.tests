@@ -1,4 +1,4 @@
-// Wells and a job for the other tests.
+// A well and a job for the other tests, and a way to change a log.
 
 import ./caliper { Hole, Reading }
 import ./cement { Cement }
@@ -11,16 +11,27 @@ import ./well { Well }
 pub fn span(top: Depth, bottom: Depth) -> Span { Span { top, bottom } }
 pub fn zone(top: Feet, bottom: Feet) -> Zone { Zone { top, bottom } }
 
-// Returns 2000 ft of 8.5 in hole, with a reading in the middle of each foot. Each change gives some
-// feet another diameter, or takes their readings away if that's 0. Over 12 in is washed out, and
-// gaps of up to 10 ft are bridged.
-pub fn well_with(changes: [(Int, Int, Inches)]) -> Well {
-  var readings = List.filled_by(2000, foot => Reading { depth: Feet(foot) + 0.5, diameter: 8.5 })
+// Gives a diameter to every reading from one depth to another, including both ends. A diameter of 0
+// takes those readings away.
+pub type Change = (Feet, Feet, Inches)
+
+pub fn changed(take log: List<Reading>, changes: [Change]) -> List<Reading> {
   for (top, bottom, diameter) in changes {
-    for foot in top..bottom { readings[foot].diameter = diameter }
+    for edit reading in log {
+      if top <= reading.depth <= bottom { reading.diameter = diameter }
+    }
   }
 
-  Well(Hole { total_depth: 2000, casing: none, washout_diameter: 12, max_gap: 10 }, readings)
+  log
+}
+
+// Returns 2000 ft of 8.5 in open hole. Its readings are in the middle of each foot, so a new
+// diameter from 900 to 950 ft applies to exactly those depths. Over 12 in is washed out, and gaps
+// of up to 10 ft are bridged.
+pub fn open_well(changes: [Change]) -> Well {
+  hole = Hole { total_depth: 2000, casing: none, washout_diameter: 12, max_gap: 10 }
+  log = List.filled_by(2000, foot => Reading { depth: Feet(foot) + 0.5, diameter: 8.5 })
+  Well(hole, changed(log, changes))
 }
 
 pub const usual_job = Job {

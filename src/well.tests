@@ -1,12 +1,13 @@
 import ./units { Inches }
 
-fn well_with(log: [(Feet, Inches)]) -> Well {
+// Returns 3000 ft of open hole that has only these readings.
+fn sparse_well(log: [(Feet, Inches)]) -> Well {
   hole = Hole { total_depth: 3000, casing: none, washout_diameter: 12, max_gap: 1000 }
   Well(hole, log.map(((depth, diameter)) => Reading { depth, diameter }))
 }
 
 fn barrels_between(top: Depth, bottom: Depth) -> Barrels {
-  well_with([(1000, 8.5), (2000, 17)]).barrels_in(Span { top, bottom })
+  sparse_well([(1000, 8.5), (2000, 17)]).barrels_in(Span { top, bottom })
 }
 
 // 1000 ft holds 70.186 barrels at 8.5 in, and 280.743 at 17 in.
@@ -20,7 +21,7 @@ test barrels_between {
 }
 
 test "a volume isn't given across an unmeasured stretch, but is on each side of one" {
-  well = well_with([(500, 8.5), (1500.01, 8.5), (1900, 8.5)])
+  well = sparse_well([(500, 8.5), (1500.01, 8.5), (1900, 8.5)])
   upper = Span { top: 500, bottom: 1500.01 }
   lower = Span { top: 1900, bottom: 3000 }
   expect well.barrels_in(Span { top: 0, bottom: 500 }) == 35.09

@@ -6,8 +6,8 @@ import ../src/row { Row }
 import ../src/sample { span, zone }
 import ../src/units { Length }
 import ./worked {
-  job_with, medium_zone, plain_job, planned, refused, row_for, stage, thin_zone, total_of,
-  well_with,
+  cased_well, job_with, medium_zone, plain_job, planned, refused, row_for, stage, thin_zone,
+  total_of,
 }
 
 const surface_zone = zone(0, 10)
@@ -21,26 +21,26 @@ fn reason_of(row: Row) -> Text? {
 }
 
 test "a short plug is raised to the smallest batch, and all of it is pumped" {
-  row = row_for(well_with([]), thin_zone, job_with(min_batch: 50))
+  row = row_for(cased_well([]), thin_zone, job_with(min_batch: 50))
   expect row
     == planned([stage(span(1450, 1560), 50, 10.51, (1378.82, 1385.56), 7.98, added_sacks: 12)])
   expect total_of(row) == 50
 }
 
 test "a plug that already has the smallest batch isn't raised" {
-  expect row_for(well_with([]), thin_zone, job_with(min_batch: each(none, 1, 38)))
+  expect row_for(cased_well([]), thin_zone, job_with(min_batch: each(none, 1, 38)))
     == planned([stage(span(1450, 1560), 38, 7.99, (1422.31, 1427.43), 8.23)])
 }
 
 test "a plug that's one sack short of the smallest batch gets just that sack" {
-  expect row_for(well_with([]), thin_zone, job_with(min_batch: 39))
+  expect row_for(cased_well([]), thin_zone, job_with(min_batch: 39))
     == planned([stage(span(1450, 1560), 39, 8.20, (1418.68, 1423.94), 8.21, added_sacks: 1)])
 }
 
 test "a small last stage is raised, and the row's total counts it" {
   zones = [zone(700, 810), zone(950, 1850)]
   [row] =
-    plan(well_with([]), job_with(min_batch: 25, max_column: 500), zones) else panic("they merge")
+    plan(cased_well([]), job_with(min_batch: 25, max_column: 500), zones) else panic("they merge")
   expect sacks_and_added(row) == [(137, 0), (137, 0), (141, 0), (25, 7)]
   expect row.stages()[3]
     == stage(span(650, 699.29), 25, 5.25, (613.78, 616.79), 3.55, added_sacks: 7)
@@ -48,13 +48,13 @@ test "a small last stage is raised, and the row's total counts it" {
 }
 
 test "a raised plug at the surface has a larger top-up" {
-  expect row_for(well_with([]), surface_zone, job_with(min_batch: 25))
+  expect row_for(cased_well([]), surface_zone, job_with(min_batch: 25))
     == planned([stage(span(0, 60), 25, 5.25, (0, 0), 0, added_sacks: 3, top_up: 1.57)])
 }
 
 test "each row is raised or refused by itself" {
   zones = [zone(400, 410), medium_zone, thin_zone]
-  rows = plan(well_with([(1481, 1519, 0)]), job_with(min_batch: 50), zones)
+  rows = plan(cased_well([(1481, 1519, 0)]), job_with(min_batch: 50), zones)
   [deep, middle, shallow] = rows else panic("they aren't merged")
   expect deep == refused(1450, 1560, :unmeasured([span(1480, 1520)]))
   expect middle.plug == span(1000, 1200) and sacks_and_added(middle) == [(69, 0)]
@@ -62,13 +62,13 @@ test "each row is raised or refused by itself" {
 }
 
 test "the smallest batch goes from 1 to 1,000 sacks" {
-  expect row_for(well_with([]), surface_zone, job_with(min_batch: 1000))
+  expect row_for(cased_well([]), surface_zone, job_with(min_batch: 1000))
     == planned([stage(span(0, 60), 1000, 210.17, (0, 0), 0, added_sacks: 978, top_up: 206.48)])
   expect MinBatch.of(each(-1, 0, 1001)) is none
 }
 
 test "a lower stage is raised too, and the joints stay where they were" {
-  well = well_with([])
+  well = cased_well([])
   row = row_for(well, medium_zone, job_with(min_batch: 11, max_column: 40))
   expect sacks_and_added(row) == [(11, 0), (11, 0), (11, 0), (11, 0), (11, 0), (11, 4), (11, 4)]
   expect row.stages().map(part => part.span)
@@ -77,7 +77,7 @@ test "a lower stage is raised too, and the joints stay where they were" {
 
 test "a plug is refused if the smallest batch would stand longer than the limit" {
   // With the pipe in, 50 sacks stand from 1560 up to 1378.82 ft.
-  well = well_with([])
+  well = cased_well([])
   expect row_for(well, thin_zone, job_with(min_batch: 50, max_column: 181.18))
     == row_for(well, thin_zone, job_with(min_batch: 50))
   expect row_for(well, thin_zone, job_with(min_batch: 50, max_column: 181.17))
@@ -86,18 +86,18 @@ test "a plug is refused if the smallest batch would stand longer than the limit"
 }
 
 test "a batch that's only too long in narrower hole names that stage's bottom" {
-  well = well_with([(1100, 1300, 10.5)])
+  well = cased_well([(1100, 1300, 10.5)])
   joint = row_for(well, medium_zone, job_with(max_column: 120)).stages()[0].span.top
   expect row_for(well, medium_zone, job_with(min_batch: 40, max_column: 120))
     == refused(1000, 1200, :batch_too_long(joint))
 }
 
 test "a refusal says when the smallest batch alone would stand too long, and from where" {
-  expect reason_of(row_for(well_with([]), thin_zone, job_with(min_batch: 50, max_column: 181.17)))
+  expect reason_of(row_for(cased_well([]), thin_zone, job_with(min_batch: 50, max_column: 181.17)))
     == "the smallest batch alone would stand longer than the longest column from 1560.00 ft"
 
   row = row_for(
-    well_with([(1400, 1600, 11)]),
+    cased_well([(1400, 1600, 11)]),
     zone(1300, 1510),
     job_with(min_batch: 50, max_column: 170),
   )
@@ -107,7 +107,7 @@ test "a refusal says when the smallest batch alone would stand too long, and fro
 }
 
 test "the smallest batch is blamed only if it stands too long, even where no batch would do" {
-  well = well_with([])
+  well = cased_well([])
   expect reason_of(row_for(well, thin_zone, job_with(min_batch: 6, max_column: 20)))
     == "the smallest batch alone would stand longer than the longest column from 1560.00 ft"
   expect reason_of(row_for(well, thin_zone, job_with(min_batch: each(none, 5), max_column: 20)))
@@ -115,7 +115,7 @@ test "the smallest batch is blamed only if it stands too long, even where no bat
 }
 
 test "a gap comes before a smallest batch that stands too long, if it's within the limit" {
-  well = well_with([(1381, 1399, 0)])
+  well = cased_well([(1381, 1399, 0)])
   expect reason_of(row_for(well, thin_zone, job_with(min_batch: 50, max_column: 160.01)))
     == "the hole is unmeasured from 1380.00 to 1400.00 ft"
   expect reason_of(row_for(well, thin_zone, job_with(min_batch: 50, max_column: 160)))
@@ -124,7 +124,7 @@ test "a gap comes before a smallest batch that stands too long, if it's within t
 
 test "a plug is refused if its added sacks would rise into a gap" {
   // With the pipe in, 44 sacks stand just below 1400 ft.
-  (well, limit) = (well_with([(1381, 1399, 0)]), each(none, some(Length(500))))
+  (well, limit) = (cased_well([(1381, 1399, 0)]), each(none, some(Length(500))))
   expect total_of(row_for(well, thin_zone, job_with(min_batch: 44, max_column: limit))) == 44
   expect row_for(well, thin_zone, job_with(min_batch: 45, max_column: limit))
     == refused(1450, 1560, :unmeasured([span(1380, 1400)]))
@@ -132,7 +132,7 @@ test "a plug is refused if its added sacks would rise into a gap" {
 
 test "a plug is merged with one that its added sacks would reach, and may then need none" {
   // The lower plug's 50 sacks set at 1385.56 ft.
-  (well, reached) = (well_with([]), zone(1300, 1335.56))
+  (well, reached) = (cased_well([]), zone(1300, 1335.56))
   expect plan(well, job_with(min_batch: 50), [thin_zone, zone(1300, 1335.55)]).size == 2
   expect plan(well, plain_job, [thin_zone, reached]).size == 2
   expect plan(well, job_with(min_batch: 50), [thin_zone, reached])

@@ -1,19 +1,15 @@
 // The owner's worked cases for a caliper at its limits, and others at the edges of the same rules.
 
 import ../plugs { plan }
-import ../src/sample { span, zone }
-import ../src/units { Diameter, Inches }
+import ../src/sample { Change, span, zone }
+import ../src/units { Diameter }
 import ../src/well { Well }
-import ./worked { medium_zone, plain_job, refused, row_for, sacks_and_water, thin_zone, well_with }
+import ./worked { cased_well, medium_zone, plain_job, refused, row_for, sacks_and_water, thin_zone }
 
 const shoe_zone = zone(790, 810)
 
-fn logged(
-  changes: [(Int, Int, Inches)],
-  closed_diameter: Diameter? = 3.5,
-  full_reach: Diameter? = 16,
-) -> Well {
-  well_with(changes, closed_diameter: closed_diameter, full_reach: full_reach)
+fn logged(changes: [Change], closed_diameter: Diameter? = 3.5, full_reach: Diameter? = 16) -> Well {
+  cased_well(changes, closed_diameter: closed_diameter, full_reach: full_reach)
 }
 
 test "a washout that's read at full reach refuses its plug, and has no volume" {
@@ -89,7 +85,7 @@ test "a reading that's off the scale still stops a pipe that's no narrower" {
 }
 
 test "casing that's read off the scale stops a pipe if it was given as too tight" {
-  well = well_with([(0, 799, 3), (400, 400, 16)], inside: 2.875, full_reach: 16)
+  well = cased_well([(0, 799, 3), (400, 400, 16)], inside: 2.875, full_reach: 16)
   expect row_for(well, thin_zone) == refused(1450, 1560, :too_tight(399))
 }
 

@@ -6,38 +6,35 @@ import ../src/cement { Cement, MinBatch, Percent }
 import ../src/placing { Placing, Zone }
 import ../src/pumping { Pumping }
 import ../src/row { Job, Refusal, Row, Schedule, Stage }
-import ../src/sample { span, usual_job }
-import ../src/units { Barrels, Depth, Diameter, Feet, Inches, Length, Span }
+import ../src/sample { Change, changed, span, usual_job }
+import ../src/units { Barrels, Depth, Diameter, Feet, Length, Span }
 import ../src/well { Well }
 
-// Returns 2000 ft of hole that's cased to 800 ft, with a reading at every whole foot. Each change
-// gives a range of them another diameter, including both of its ends, or takes them away if
-// that's 0.
-pub fn well_with(
-  changes: [(Int, Int, Inches)],
+pub const cased_hole = Hole {
+  total_depth: 2000,
+  casing: Casing { shoe: 800, inside: 8.097 },
+  washout_diameter: 11,
+  max_gap: 5,
+}
+
+// It has a reading at every whole foot, from 0 to 2000 ft.
+pub fn cased_log(changes: [Change]) -> List<Reading> {
+  log = List.filled_by(2001, foot => {
+    Reading { depth: Feet(foot), diameter: if foot < 800 { 8.097 } else { 7.875 } }
+  })
+
+  changed(log, changes)
+}
+
+// `inside` is what the casing is said to be, and doesn't change its readings.
+pub fn cased_well(
+  changes: [Change],
   inside: Diameter = 8.097,
   closed_diameter: Diameter? = none,
   full_reach: Diameter? = none,
 ) -> Well {
-  var readings = List.filled_by(2001, foot => {
-    Reading { depth: Feet(foot), diameter: if foot < 800 { 8.097 } else { 7.875 } }
-  })
-
-  for (first, last, diameter) in changes {
-    for foot in first..=last { readings[foot].diameter = diameter }
-  }
-
   casing = Casing { shoe: 800, inside }
-  hole = Hole {
-    total_depth: 2000,
-    casing,
-    washout_diameter: 11,
-    max_gap: 5,
-    closed_diameter,
-    full_reach,
-  }
-
-  Well(hole, readings)
+  Well(Hole { ..cased_hole, casing, closed_diameter, full_reach }, cased_log(changes))
 }
 
 // In sound hole, their plugs are 1450 to 1560 ft, 1000 to 1200 ft and 900 to 1900 ft.
