@@ -6,8 +6,8 @@ import ../src/row { Row }
 import ../src/sample { span, zone }
 import ../src/units { Length }
 import ./worked {
-  cased_well, job_with, medium_zone, plain_job, planned, refused, row_for, stage, thin_zone,
-  total_of,
+  cased_well, job_with, medium_zone, plain_job, planned, plug_and_sacks, refused, row_for, stage,
+  thin_zone, total_of,
 }
 
 const surface_zone = zone(0, 10)
@@ -137,4 +137,13 @@ test "a plug is merged with one that its added sacks would reach, and may then n
   expect plan(well, plain_job, [thin_zone, reached]).size == 2
   expect plan(well, job_with(min_batch: 50), [thin_zone, reached])
     == [row_for(well, zone(1300, 1510))]
+}
+
+test "a plug is merged with one that its added sacks would reach, even if that one is refused" {
+  (well, zones) = (cased_well([(1291, 1309, 0)]), [thin_zone, zone(1330, 1340)])
+  [deep, shallow] = plan(well, plain_job, zones) else panic("they aren't merged")
+  expect plug_and_sacks(deep) == (span(1450, 1560), 38)
+  expect shallow == refused(1270, 1390, :unmeasured([span(1290, 1310)]))
+  expect plan(well, job_with(min_batch: 50), zones)
+    == [refused(1270, 1560, :unmeasured([span(1290, 1310)]))]
 }

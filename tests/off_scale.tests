@@ -4,7 +4,10 @@ import ../plugs { plan }
 import ../src/sample { Change, span, zone }
 import ../src/units { Diameter }
 import ../src/well { Well }
-import ./worked { cased_well, medium_zone, plain_job, refused, row_for, sacks_and_water, thin_zone }
+import ./worked {
+  cased_well, job_with, joints, long_zone, medium_zone, plain_job, refused, row_for,
+  sacks_and_water, sacks_of, thin_zone,
+}
 
 const shoe_zone = zone(790, 810)
 
@@ -91,4 +94,13 @@ test "casing that's read off the scale stops a pipe if it was given as too tight
 
 test "the widest scale gives the usual plug" {
   expect sacks_and_water(row_for(logged([], 0.001, 200), thin_zone)) == (38, 8.23)
+}
+
+test "stages can keep a plug's cement below a reading that's off the scale" {
+  well = cased_well([(830, 830, 16)], full_reach: 16)
+  expect row_for(well, long_zone) == refused(900, 1900, :unmeasured([span(829, 831)]))
+
+  row = row_for(well, long_zone, job_with(max_column: 500))
+  expect row.plug == span(900, 1900)
+  expect sacks_of(row) == [137, 137, 70] and joints(row) == [1501.72, 1103.44]
 }

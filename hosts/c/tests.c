@@ -154,6 +154,17 @@ static void test_the_smallest_batch_is_from_1_to_1000(const plugs_Well *well) {
   plugs_drop_RowList(&rows);
 }
 
+static void test_a_bad_setting_comes_before_a_bad_zone(const plugs_Well *well) {
+  const plugs_ZoneSlice zones = {&(plugs_Zone){.top = 1510 * FOOT, .bottom = 1500 * FOOT}, 1};
+  const plugs_Job bad = mixing_at_least(1001), good = mixing_at_least(50);
+  plugs_RowListOrBadZone table;
+  EXPECT(plugs_try_plan(NULL, well, &bad, zones, &table) == plugs_PANICKED);
+
+  EXPECT(plugs_try_plan(NULL, well, &good, zones, &table) == plugs_RETURNED);
+  EXPECT(table.kind == plugs_RowListOrBadZone_failed);
+  EXPECT(says(plugs_BadZone_message(&table.failed), "zone 1's top isn't above its bottom"));
+}
+
 static void test_a_batch_that_stands_too_long_has_its_own_reason(const plugs_Well *well) {
   plugs_Job job = limited_to(20 * FOOT);
   plugs_RowList rows = plan(well, job, &usual_zone, 1);
@@ -371,6 +382,7 @@ int main(void) {
   test_an_empty_log_is_one_gap();
   test_numbers_out_of_range_are_rejected(&well);
   test_the_smallest_batch_is_from_1_to_1000(&well);
+  test_a_bad_setting_comes_before_a_bad_zone(&well);
   test_a_batch_that_stands_too_long_has_its_own_reason(&well);
   test_the_calipers_limits_are_diameters_in_order();
   test_threads_can_share_a_well(&well);
