@@ -70,40 +70,52 @@ fn Hole.add_side(self, edit sections: List<Section>, side: Side, readings: [Read
 
   (start, end): (Depth, Depth) = if side is :open { (@shoe(), @total_depth) } else { (0, @shoe()) }
 
-  // The sections so far end at `top`, and `above` is what the caliper found there. It's unmeasured
-  // if the caliper has since gone off its scale.
-  var top = start, above: Wall? = none
+  // The sections so far end at `top`. That's the last reading on the scale, if there's been one,
+  // and `above` is its wall. If the caliper has gone off its scale since then, the next stretch is
+  // unmeasured, however short it is.
+  var top = start, above: Wall? = none, went_off_scale = false
   for index, reading in readings {
     invariant run_down_to(sections, top) and start <= top <= end
     invariant every section in sections { @is_true(section, readings) }
     invariant every done in readings[..index] { not @measures(side, done) or done.depth <= top }
-    invariant if above is some(:unmeasured) {
-      (top == start
-          or any done in readings[..index] { @measures(side, done) and done.depth == top })
-        and any done in readings[..index] {
-          @is_on(side, done) and @is_off_scale(done) and done.depth >= top
-        }
-    } else if above is some(wall) {
-      (any done in readings[..index] {
+    invariant if above is some(wall) {
+      any done in readings[..index] {
         @measures(side, done) and done.depth == top and @is_as_read(wall, done)
-      }) and every done in readings[..index] { not @is_on(side, done) or done.depth <= top }
+      }
     } else {
-      top == start and every done in readings[..index] { not @is_on(side, done) }
+      top == start
+    }
+
+    invariant if went_off_scale {
+      any done in readings[..index] {
+        @is_on(side, done) and @is_off_scale(done) and done.depth >= top
+      }
+    } else {
+      every done in readings[..index] {
+        if @is_on(side, done) { above is not none and done.depth <= top }
+      }
     }
 
     if not @counts(side, reading) { continue }
 
     if not @is_on_scale(reading.diameter) {
-      above = :unmeasured
+      went_off_scale = true
       continue
     }
 
     wall = @wall(side, reading.diameter)
-    @bridge(edit sections, side, top, reading.depth, above else wall, wall)
-    (top, above) = (reading.depth, wall)
+    if went_off_scale {
+      add_section(edit sections, top, reading.depth, :unmeasured)
+    } else {
+      @bridge(edit sections, side, top, reading.depth, above else wall, wall)
+    }
+
+    (top, above, went_off_scale) = (reading.depth, wall, false)
   }
 
-  if above is some(last) {
+  if went_off_scale {
+    add_section(edit sections, top, end, :unmeasured)
+  } else if above is some(last) {
     @bridge(edit sections, side, top, end, last, last)
   } else {
     add_section(edit sections, top, end, side.unlogged_wall())
@@ -183,8 +195,9 @@ fn Side.unlogged_wall(self) -> Wall {
   if self is :cased(casing) { :sound(casing.inside) } else { :unmeasured }
 }
 
-// Adds the hole between two readings on the scale. Each stands for the half that's nearer to it,
-// which gives the same volume as the trapezoid rule.
+// Adds the hole between two neighboring readings that are both on the scale, or between one and an
+// end of its side. Unless the gap is long, each stands for the half that's nearer to it, which
+// gives the same volume as the trapezoid rule.
 fn Hole.bridge(
   self,
   edit sections: List<Section>,
@@ -196,7 +209,7 @@ fn Hole.bridge(
 ) {
   require top <= bottom
 
-  if above is :unmeasured or bottom - top > @max_gap {
+  if bottom - top > @max_gap {
     // Nobody knows how far damage runs into a long gap.
     wall: Wall = if above is :sound(_) and below is :sound(_) {
       side.unlogged_wall()
