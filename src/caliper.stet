@@ -88,15 +88,15 @@ fn Hole.add_side(self, edit sections: List<Section>, side: Side, readings: [Read
 
     invariant if went_off_scale {
       any done in readings[..index] {
-        @is_on(side, done) and @is_off_scale(done) and done.depth >= top
+        @belongs_to(side, done) and @is_off_scale(done) and done.depth >= top
       }
     } else {
       every done in readings[..index] {
-        if @is_on(side, done) { above is not none and done.depth <= top }
+        if @belongs_to(side, done) { above is not none and done.depth <= top }
       }
     }
 
-    if not @counts(side, reading) { continue }
+    if not @is_from_side(side, reading) { continue }
 
     if not @is_on_scale(reading.diameter) {
       went_off_scale = true
@@ -162,8 +162,9 @@ fn check_log(hole: Hole, readings: [Reading]) fails BadLog {
 // Returns where the open hole begins.
 fn Hole.shoe(self) -> Depth { @casing?.shoe else 0 }
 
-// A reading that's exactly at the shoe could be of steel or of rock, so it counts for neither side.
-fn Hole.counts(self, side: Side, reading: Reading) -> Bool {
+// Returns whether the reading was taken on this side of the shoe, even if it's off the scale. One
+// that's exactly at the shoe could be of steel or of rock, so it's from neither side.
+fn Hole.is_from_side(self, side: Side, reading: Reading) -> Bool {
   reading.diameter > 0 and match side {
     :cased(casing) => reading.depth < casing.shoe
     :open => @casing is none or reading.depth > @shoe()
@@ -300,7 +301,7 @@ spec fn Hole.is_true_on(self, side: Side, section: Section, readings: [Reading])
   span = section.span
   if span.bottom > @bottom_of(side) { return false }
 
-  if @is_unbridged(side, span, readings) or every r in readings { not @is_on(side, r) } {
+  if @is_unbridged(side, span, readings) or every r in readings { not @belongs_to(side, r) } {
     is_by_damage = any r in readings {
       @shows_damage(r) and (r.depth == span.top or r.depth == span.bottom)
     }
@@ -331,12 +332,12 @@ spec fn Hole.is_as_read(self, wall: Wall, reading: Reading) -> Bool {
 }
 
 pub spec fn Hole.shows_unsound_wall(self, reading: Reading) -> Bool {
-  @shows_damage(reading) or (@is_on(:open, reading) and reading.diameter > @washout_diameter)
+  @shows_damage(reading) or (@belongs_to(:open, reading) and reading.diameter > @washout_diameter)
 }
 
 spec fn Hole.shows_damage(self, reading: Reading) -> Bool {
   @casing is some(casing)
-    and @is_on(:cased(casing), reading)
+    and @belongs_to(:cased(casing), reading)
     and not casing.inside - 1 <= reading.diameter <= casing.inside + 1
 }
 
@@ -353,17 +354,17 @@ spec fn Hole.is_unbridged(self, side: Side, span: Span, readings: [Reading]) -> 
 
 spec fn Hole.goes_off_scale(self, side: Side, span: Span, readings: [Reading]) -> Bool {
   any r in readings {
-    @is_on(side, r) and @is_off_scale(r) and span.top <= r.depth <= span.bottom
+    @belongs_to(side, r) and @is_off_scale(r) and span.top <= r.depth <= span.bottom
   }
 }
 
 // Whether each end of the span is at a reading on the scale, or at an end of its side.
 spec fn Hole.is_whole_gap(self, side: Side, span: Span, readings: [Reading]) -> Bool {
-  (span.top == @top_of(side) or @has_reading_at(side, span.top, readings))
-    and (span.bottom == @bottom_of(side) or @has_reading_at(side, span.bottom, readings))
+  (span.top == @top_of(side) or @reads_on_scale_at(side, span.top, readings))
+    and (span.bottom == @bottom_of(side) or @reads_on_scale_at(side, span.bottom, readings))
 }
 
-spec fn Hole.has_reading_at(self, side: Side, depth: Depth, readings: [Reading]) -> Bool {
+spec fn Hole.reads_on_scale_at(self, side: Side, depth: Depth, readings: [Reading]) -> Bool {
   any r in readings { @measures(side, r) and r.depth == depth }
 }
 
@@ -388,20 +389,23 @@ spec fn Hole.is_nearest(
   }
 }
 
+// Whether the reading was taken on this side of the shoe, even if it's off the scale. It doesn't
+// call `is_from_side`, since it has to check it.
+spec fn Hole.belongs_to(self, side: Side, reading: Reading) -> Bool {
+  reading.diameter > 0 and match side {
+    :cased(casing) => reading.depth < casing.shoe
+    :open => @casing is none or reading.depth > @top_of(:open)
+  }
+}
+
+// Whether the reading gives this side a diameter, so it both belongs to it and is on the scale.
 spec fn Hole.measures(self, side: Side, reading: Reading) -> Bool {
-  @is_on(side, reading) and not @is_off_scale(reading)
+  @belongs_to(side, reading) and not @is_off_scale(reading)
 }
 
 pub spec fn Hole.is_off_scale(self, reading: Reading) -> Bool {
   (@closed_diameter is some(closed) and 0 < reading.diameter <= closed)
     or (@full_reach is some(reach) and reading.diameter >= reach)
-}
-
-spec fn Hole.is_on(self, side: Side, reading: Reading) -> Bool {
-  reading.diameter > 0 and match side {
-    :cased(casing) => reading.depth < casing.shoe
-    :open => @casing is none or reading.depth > @top_of(:open)
-  }
 }
 
 spec fn Hole.side_below(self, depth: Depth) -> Side {
