@@ -43,75 +43,45 @@ fn cylinder(diameter: Inches, length: Int) -> i128 {
 fn barrels_down(volume: i128) -> Barrels { Barrels.units(Int(volume * 100 / barrel)) }
 fn nearest_barrels(volume: i128) -> Barrels { barrels_down(volume + barrel / 200) }
 
-fn Case.model(self) -> Model {
-  (shoe, depth) = (@hole.casing?.shoe.units else 0, @hole.total_depth.units)
-  readings = @log.filter(r => r.diameter > 0)
-  (rock, is_lost) = @on_scale(readings.filter(r => @hole.casing is none or r.depth.units > shoe))
-  var stretches = List<Stretch>()
-  if @hole.casing is some(casing) {
-    stretches = @cased_stretches(casing, readings.filter(r => r.depth.units < shoe))
-  }
-
-  for at in 0..=rock.size {
-    top = rock.get(at - 1)?.depth.units else shoe
-    bottom = rock.get(at)?.depth.units else depth
-    if rock.is_empty() or is_lost[at] or bottom - top > @hole.max_gap.units {
-      stretches.push(Stretch { top, bottom })
-    } else {
-      stretches.push(@measured(top, (top + bottom) / 2, rock[max(at - 1, 0)].diameter))
-      stretches.push(@measured((top + bottom) / 2, bottom, rock[min(at, rock.size - 1)].diameter))
-    }
-  }
+fn model_of(hole: Hole, log: [Reading], job: Job) -> Model {
+  (shoe, depth) = (hole.casing?.shoe.units else 0, hole.total_depth.units)
+  readings = log.filter(r => r.diameter > 0)
+  steel = Side { hole, top: 0, bottom: shoe, casing: hole.casing }
+  rock = Side { hole, top: shoe, bottom: depth, casing: none }
+  stretches = steel.stretches(readings.filter(r => r.depth.units < shoe))
+    + rock.stretches(readings.filter(r => hole.casing is none or r.depth.units > shoe))
 
   Model {
     depth,
-    casing: @hole.casing,
+    casing: hole.casing,
     stretches: stretches.filter(s => s.top < s.bottom),
     readings,
-    job: @job,
+    job,
   }
 }
 
-fn Case.is_off_scale(self, diameter: Inches) -> Bool {
-  diameter <= (@hole.closed_diameter else 0)
-    or (@hole.full_reach is some(reach) and reach <= diameter)
-}
+// The hole above the shoe, which has the casing, or the rock below it, which has none.
+type Side { hole: Hole, top: Int, bottom: Int, casing: Casing? }
 
-// Returns the readings that are on the scale, and whether any others came before each, or after the
-// last.
-fn Case.on_scale(self, readings: [Reading]) -> (List<Reading>, List<Bool>) {
-  var kept = List<Reading>(), is_lost: List<Bool> = [false]
-  for reading in readings {
-    if @is_off_scale(reading.diameter) {
-      is_lost[kept.size] = true
-    } else {
-      kept.push(reading)
-      is_lost.push(false)
-    }
-  }
+fn Side.stretches(self, readings: [Reading]) -> List<Stretch> {
+  if readings.is_empty() { return [@unlogged(@top, @bottom)] }
 
-  (kept, is_lost)
-}
-
-fn Case.cased_stretches(self, casing: Casing, readings: [Reading]) -> List<Stretch> {
-  if readings.is_empty() { return [cased(casing, 0, casing.shoe.units, casing.inside)] }
-
-  (steel, is_lost) = @on_scale(readings)
+  (kept, is_lost) = on_scale(@hole, readings)
   var stretches = List<Stretch>()
-  for at in 0..=steel.size {
-    top = steel.get(at - 1)?.depth.units else 0
-    bottom = steel.get(at)?.depth.units else casing.shoe.units
+  for at in 0..=kept.size {
+    top = kept.get(at - 1)?.depth.units else @top
+    bottom = kept.get(at)?.depth.units else @bottom
     if is_lost[at] {
       stretches.push(Stretch { top, bottom })
       continue
     }
 
-    (above, below) = (steel[max(at - 1, 0)].diameter, steel[min(at, steel.size - 1)].diameter)
+    (above, below) = (kept[max(at - 1, 0)].diameter, kept[min(at, kept.size - 1)].diameter)
     if bottom - top <= @hole.max_gap.units {
-      stretches.push(cased(casing, top, (top + bottom) / 2, above))
-      stretches.push(cased(casing, (top + bottom) / 2, bottom, below))
-    } else if is_intact(casing, above) and is_intact(casing, below) {
-      stretches.push(cased(casing, top, bottom, casing.inside))
+      stretches.push(@measured(top, (top + bottom) / 2, above))
+      stretches.push(@measured((top + bottom) / 2, bottom, below))
+    } else if @is_sound(above) and @is_sound(below) {
+      stretches.push(@unlogged(top, bottom))
     } else {
       stretches.push(Stretch { top, bottom })
     }
@@ -120,16 +90,44 @@ fn Case.cased_stretches(self, casing: Casing, readings: [Reading]) -> List<Stret
   stretches
 }
 
-fn cased(casing: Casing, top: Int, bottom: Int, diameter: Inches) -> Stretch {
-  Stretch { top, bottom, diameter, is_sound: is_intact(casing, diameter) }
+fn Side.measured(self, top: Int, bottom: Int, diameter: Inches) -> Stretch {
+  Stretch { top, bottom, diameter, is_sound: @is_sound(diameter) }
+}
+
+// With no reading to go by, casing is the size that it was given as, and rock is unmeasured.
+fn Side.unlogged(self, top: Int, bottom: Int) -> Stretch {
+  casing = @casing else return Stretch { top, bottom }
+  @measured(top, bottom, casing.inside)
+}
+
+fn Side.is_sound(self, diameter: Inches) -> Bool {
+  if @casing is some(casing) { return is_intact(casing, diameter) }
+  diameter <= @hole.washout_diameter
 }
 
 fn is_intact(casing: Casing, diameter: Inches) -> Bool {
   -1000 <= diameter.units - casing.inside.units <= 1000
 }
 
-fn Case.measured(self, top: Int, bottom: Int, diameter: Inches) -> Stretch {
-  Stretch { top, bottom, diameter, is_sound: diameter <= @hole.washout_diameter }
+fn is_off_scale(hole: Hole, diameter: Inches) -> Bool {
+  diameter <= (hole.closed_diameter else 0)
+    or (hole.full_reach is some(reach) and reach <= diameter)
+}
+
+// Returns the readings that are on the scale, and whether any others came before each, or after the
+// last.
+fn on_scale(hole: Hole, readings: [Reading]) -> (List<Reading>, List<Bool>) {
+  var kept = List<Reading>(), is_lost: List<Bool> = [false]
+  for reading in readings {
+    if is_off_scale(hole, reading.diameter) {
+      is_lost[kept.size] = true
+    } else {
+      kept.push(reading)
+      is_lost.push(false)
+    }
+  }
+
+  (kept, is_lost)
 }
 
 fn Model.between(self, top: Int, bottom: Int) -> List<Stretch> {
@@ -316,6 +314,8 @@ fn Model.cubic_feet(self, plug: Span) -> F64 {
   })
 }
 
+fn Case.model(self) -> Model { model_of(@hole, @log, @job) }
+
 // Checks a planned plug against the log itself, since the model could lose the same readings as the
 // library.
 fn Case.expect_no_warning(self, plug: Span) {
@@ -339,11 +339,11 @@ fn Case.expect_no_warning(self, plug: Span) {
 fn Case.with_other_off_scale_readings(self) -> List<Reading> {
   others = [@hole.closed_diameter, @hole.full_reach, some(0.001), some(200)].filter_map(d => d)
   @log.map(r => {
-    if r.diameter <= 0 or not @is_off_scale(r.diameter) { return r }
+    if r.diameter <= 0 or not is_off_scale(@hole, r.diameter) { return r }
 
     other = others.first_where(d => {
       d != r.diameter
-        and @is_off_scale(d)
+        and is_off_scale(@hole, d)
         and (d > @job.pipe.outside) == (r.diameter > @job.pipe.outside)
     })
 
