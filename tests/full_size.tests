@@ -48,19 +48,19 @@ test "the real wells have every effect of a smallest batch" {
   expect_every_effect_of_a_batch(300, batched_real_case, 5)
 }
 
-test "a real well that's logged by a caliper with limits agrees with the model" (seed: u64) {
+test "a real well with a caliper's scale agrees with the model" (seed: u64) {
   _ = scaled_real_case(seed).compare()
 }
 
-test "the real wells have every effect of the caliper's limits" {
+test "the real wells have every effect of the caliper's scale" {
   expect_every_effect_of_a_scale(300, scaled_real_case, 5)
 }
 
 // Extreme wells, whose settings are often at the ends of their ranges.
 
-test "a plan at the limits agrees with the model" (seed: u64) { _ = extreme_case(seed).compare() }
+test "an extreme well's plan agrees with the model" (seed: u64) { _ = extreme_case(seed).compare() }
 
-test "the plans at the limits have every kind of outcome, and the largest numbers" {
+test "the extreme wells have every kind of outcome, and the largest numbers" {
   var rows = List<Row>()
   for seed in 0..40_000 { rows.append(extreme_case(u64(seed)).compare()) }
 
@@ -71,29 +71,29 @@ test "the plans at the limits have every kind of outcome, and the largest number
   expect rows.any(row => row.stages().any(stage => stage.pumping.water > 3_800_000))
 }
 
-test "stages at the limits agree with the model" (seed: u64) {
+test "an extreme well's stages agree with the model" (seed: u64) {
   _ = staged_extreme_case(seed).compare()
 }
 
-test "the plans at the limits have every kind of stage" {
+test "the extreme wells have every kind of stage" {
   var rows = List<Row>()
   for seed in 0..40_000 { rows.append(staged_extreme_case(u64(seed)).compare()) }
 
   expect_every_kind_of_stage(rows, 5)
 }
 
-test "batches at the limits agree with the model" (seed: u64) {
+test "an extreme well's batches agree with the model" (seed: u64) {
   _ = batched_extreme_case(seed).compare()
 }
 
-test "the plans at the limits have every effect of a smallest batch" {
+test "the extreme wells have every effect of a smallest batch" {
   expect_every_effect_of_a_batch(40_000, batched_extreme_case, 5)
 }
 
-test "a caliper's scale at the limits agrees with the model" (seed: u64) {
+test "an extreme well with a caliper's scale agrees with the model" (seed: u64) {
   _ = scaled_extreme_case(seed).compare()
 }
 
-test "the plans at the limits have every effect of the caliper's scale" {
+test "the extreme wells have every effect of the caliper's scale" {
   expect_every_effect_of_a_scale(40_000, scaled_extreme_case, 5)
 }

@@ -160,25 +160,26 @@ fn Model.outcome(self, plug: Span) -> Outcome {
 
 fn Model.staged(self, top: Int, plug_bottom: Int) -> Outcome {
   (seat, shift) = (@job.placing.seat.units, @job.placing.max_shift.units)
-  limit = @job.max_column?.units else Int.max_value()
+  max_column = @job.max_column?.units else Int.max_value()
   var stages = List<Stage>(), bottom = plug_bottom
   loop {
     whole = @stage(top, bottom)
     if @cells[whole.pumping.top_pipe_in.units] is :missing(gap)
-        and bottom - gap.bottom.units < limit {
+        and bottom - gap.bottom.units < max_column {
       return :refused(:unmeasured([gap]))
     }
 
-    if column(whole) <= limit {
+    if column(whole) <= max_column {
       stages.push(whole)
       return :planned(Schedule { sacks: stages.sum(stage => stage.pumping.sacks), stages })
     }
 
     depths = List.filled_by(bottom - top, down => top + down)
-    highest = depths.first_where(at => at - top >= seat and column(@stage(at, bottom)) <= limit)
+    highest =
+      depths.first_where(at => at - top >= seat and column(@stage(at, bottom)) <= max_column)
     joint = highest else bottom
     if bottom - joint < seat {
-      if @column_of_min_batch(bottom) > limit {
+      if @column_of_min_batch(bottom) > max_column {
         return :refused(:batch_too_long(Feet.units(bottom)))
       }
 
@@ -278,7 +279,7 @@ fn random_log(edit rng: random.Rng, hole: Hole) -> List<Reading> {
 // Plans a random job both ways, and returns its rows.
 fn compare(
   seed: u64,
-  has_limit: Bool = false,
+  has_max_column: Bool = false,
   has_min_batch: Bool = false,
   has_scale: Bool = false,
 ) -> List<Row> {
@@ -311,7 +312,7 @@ fn compare(
     Zone { top: Feet.units(top), bottom: Feet.units(min(top + 1 + rng.below(25), depth)) }
   })
 
-  if has_limit { job.max_column = Feet.units(1 + rng.below(60)) }
+  if has_max_column { job.max_column = Feet.units(1 + rng.below(60)) }
   if has_min_batch { job.cement.min_batch = 1 + rng.below(30) }
   if has_scale and rng.chance(0.7) { hole.closed_diameter = Inches(40 + 21 * rng.below(2)) }
   if has_scale and rng.chance(0.7) { hole.full_reach = Inches(200 - 20 * rng.below(3)) }
@@ -337,13 +338,13 @@ test "the random jobs have every kind of outcome" {
   expect outcomes.count(outcome => outcome is :refused(:no_seat(_))) >= 10
 }
 
-test "a plan with a limit on its columns agrees with the model" (seed: u64) {
-  _ = compare(seed, has_limit: true)
+test "a plan with a longest column agrees with the model" (seed: u64) {
+  _ = compare(seed, has_max_column: true)
 }
 
-test "the random jobs with a limit have every kind of stage" {
+test "the random jobs with a longest column have every kind of stage" {
   var rows = List<Row>()
-  for seed in 0..1000 { rows.append(compare(u64(seed), has_limit: true)) }
+  for seed in 0..1000 { rows.append(compare(u64(seed), has_max_column: true)) }
 
   staged = rows.filter(row => row.stages().size > 1)
   expect staged.count(row => row.stages().size > 2) >= 100
@@ -356,14 +357,14 @@ test "the random jobs with a limit have every kind of stage" {
   }
 }
 
-test "a plan with a smallest batch agrees with the model" (seed: u64, has_limit: Bool) {
-  _ = compare(seed, has_limit, has_min_batch: true)
+test "a plan with a smallest batch agrees with the model" (seed: u64, has_max_column: Bool) {
+  _ = compare(seed, has_max_column, has_min_batch: true)
 }
 
 test "the random jobs with a smallest batch raise every kind of stage" {
   var rows = List<Row>()
   for seed in 0..2000 {
-    rows.append(compare(u64(seed), has_limit: true, has_min_batch: true))
+    rows.append(compare(u64(seed), has_max_column: true, has_min_batch: true))
   }
 
   added = rows.map(row => row.stages().map(stage => stage.pumping.added_sacks))
@@ -375,15 +376,15 @@ test "the random jobs with a smallest batch raise every kind of stage" {
   expect rows.count(row => row.outcome is :refused(:cannot_stage(_))) >= 10
 }
 
-test "a plan with the caliper's limits agrees with the model" (
+test "a plan with the caliper's scale agrees with the model" (
   seed: u64,
-  has_limit: Bool,
+  has_max_column: Bool,
   has_min_batch: Bool,
 ) {
-  _ = compare(seed, has_limit, has_min_batch, has_scale: true)
+  _ = compare(seed, has_max_column, has_min_batch, has_scale: true)
 }
 
-test "the caliper's limits refuse some of the random plugs, and leave others" {
+test "the caliper's scale refuses some of the random plugs, and leaves others" {
   var refused = 0, kept = 0
   for seed in 0..300 {
     planned = compare(u64(seed)).filter(row => row.outcome is :planned(_))

@@ -45,7 +45,7 @@ pub fn expect_every_kind_of_bad_wall(seeds: Int, case_for: fn(u64) -> Case, leas
   expect [filled, unmeasured, collapsed, resting].all(count => count >= least)
 }
 
-// Expects at least this many rows of each kind that a limit on the column adds.
+// Expects at least this many rows of each kind that a `max_column` adds.
 pub fn expect_every_kind_of_stage(rows: [Row], least: Int) {
   staged = rows.filter(row => row.stages().size > 1)
   expect staged.count(row => row.stages().size > 2) >= 10 * least
@@ -84,8 +84,8 @@ pub fn expect_every_effect_of_a_batch(seeds: Int, case_for: fn(u64) -> Case, lea
   expect in_gap >= least
 }
 
-// Expects at least this many plugs of each kind that the caliper's limits refuse, and more that
-// they leave.
+// Expects at least this many plugs of each kind that the caliper's scale refuses, and more that
+// it leaves.
 pub fn expect_every_effect_of_a_scale(seeds: Int, case_for: fn(u64) -> Case, least: Int) {
   var kept = 0, in_casing = 0, in_rock = 0, risen_into = 0
   for seed in 0..seeds {

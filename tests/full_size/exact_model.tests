@@ -157,8 +157,8 @@ fn Model.place(self, zone: Zone) -> Span {
   span(top - least_shift(up, max_shift), bottom + least_shift(down + [@depth - bottom], max_shift))
 }
 
-fn least_shift(shifts: [Int], limit: Feet) -> Int {
-  shifts.filter(shift => shift <= limit.units).min() else 0
+fn least_shift(shifts: [Int], max_shift: Feet) -> Int {
+  shifts.filter(shift => shift <= max_shift.units).min() else 0
 }
 
 // Pours the slurry in from the bottom, and returns where it stops and how much is left. It stops
@@ -207,23 +207,23 @@ fn Model.outcome(self, plug: Span) -> Outcome {
 
 fn Model.staged(self, top: Int, plug_bottom: Int) -> Outcome {
   (seat, shift) = (@job.placing.seat.units, @job.placing.max_shift.units)
-  limit = @job.max_column?.units else Int.max_value()
+  max_column = @job.max_column?.units else Int.max_value()
   var stages = List<Stage>(), bottom = plug_bottom
   loop {
     whole = @stage(top, bottom)
     top_in = whole.pumping.top_pipe_in.units
-    met = @gaps(top_in, bottom).filter(gap => bottom - gap.bottom.units < limit)
+    met = @gaps(top_in, bottom).filter(gap => bottom - gap.bottom.units < max_column)
     if not met.is_empty() { return :refused(:unmeasured(met)) }
 
-    if bottom - top_in <= limit {
+    if bottom - top_in <= max_column {
       stages.push(whole)
       return :planned(Schedule { sacks: stages.sum(stage => stage.pumping.sacks), stages })
     }
 
-    joint = max(@top_of_longest_stage(bottom, limit), top + seat)
+    joint = max(@top_of_longest_stage(bottom, max_column), top + seat)
     if bottom - joint < seat {
       batch = i128(@job.cement.min_batch else 0) * @sack() / thread * thread
-      if bottom - @pour(bottom, batch, @steel()).0 > limit {
+      if bottom - @pour(bottom, batch, @steel()).0 > max_column {
         return :refused(:batch_too_long(Feet.units(bottom)))
       }
 
@@ -242,8 +242,8 @@ fn Model.staged(self, top: Int, plug_bottom: Int) -> Outcome {
 
 // The library searches for this. Here it's worked backward, from the sacks that the column holds to
 // the hole that they're enough for. A column that can't hold the smallest batch fills no hole.
-fn Model.top_of_longest_stage(self, bottom: Int, limit: Int) -> Int {
-  room = @volume(bottom - limit, bottom) - @steel() * i128(limit)
+fn Model.top_of_longest_stage(self, bottom: Int, max_column: Int) -> Int {
+  room = @volume(bottom - max_column, bottom) - @steel() * i128(max_column)
   sacks = (room + thread - 1) / @sack()
   if @job.cement.min_batch is some(least) and sacks < least { return bottom }
 

@@ -8,7 +8,7 @@ import /src/pumping { Pipe }
 import /src/row { Job }
 import /src/units { Feet, Inches }
 import ./comparing { Case }
-import ./drawing { limit_caliper }
+import ./drawing { give_scale, rng_for }
 
 // The largest depth, diameter and yield that the library takes, in their smallest steps.
 pub const deepest = 100_000_00
@@ -16,7 +16,7 @@ const widest = 200_000
 const largest_yield = 100_000
 
 pub fn extreme_case(seed: u64) -> Case {
-  var rng = random.new(seed)
+  var rng = rng_for(:well, seed)
   depth = extreme(edit rng, 1, deepest)
   outside = extreme(edit rng, 2, widest)
 
@@ -65,7 +65,7 @@ pub fn extreme_case(seed: u64) -> Case {
 
 // The seat keeps a plug to about 200 stages. hosts/c/tests.c has one with far more.
 pub fn staged_extreme_case(seed: u64) -> Case {
-  var case = extreme_case(seed), rng = random.new(~seed)
+  var case = extreme_case(seed), rng = rng_for(:max_column, seed)
   depth = case.hole.total_depth.units
   case.job.placing.seat = max(case.job.placing.seat, Feet.units(depth / 200))
   longest = if rng.chance(0.1) { deepest } else { max(depth >> rng.below(5), 1) }
@@ -74,20 +74,20 @@ pub fn staged_extreme_case(seed: u64) -> Case {
 }
 
 pub fn batched_extreme_case(seed: u64) -> Case {
-  var rng = random.new(seed +% 1)
+  var rng = rng_for(:min_batch, seed)
   var case = if rng.chance(0.5) { staged_extreme_case(seed) } else { extreme_case(seed) }
   case.job.cement.min_batch = extreme(edit rng, 1, 1000)
   case
 }
 
-// A limit is often the very diameter of a reading, or just misses it.
+// An end of the caliper's scale is often the very diameter of a reading, or just misses it.
 pub fn scaled_extreme_case(seed: u64) -> Case {
-  var rng = random.new(seed +% 2)
+  var rng = rng_for(:scale, seed)
   var case = if rng.chance(0.5) { batched_extreme_case(seed) } else { extreme_case(seed) }
   diameters = case.log.filter(r => r.diameter > 0).map(r => r.diameter.units)
   closed = extreme(edit rng, 1, min(diameters.min() else widest, widest - 1))
   reach = extreme(edit rng, max(diameters.max() else 0, closed + 1), widest)
-  limit_caliper(edit case.hole, edit rng, Inches.units(closed), Inches.units(reach))
+  give_scale(edit case.hole, edit rng, Inches.units(closed), Inches.units(reach))
   case
 }
 

@@ -8,7 +8,7 @@ import /src/pumping { Pipe }
 import /src/row { Job }
 import /src/units { Feet, Inches }
 import ./comparing { Case }
-import ./drawing { limit_caliper }
+import ./drawing { give_scale, rng_for }
 
 const bits = [6125, 7875, 8500, 12_250, 17_500]
 
@@ -19,7 +19,7 @@ const pipes = [
 ]
 
 pub fn real_case(seed: u64) -> Case {
-  var rng = random.new(seed)
+  var rng = rng_for(:well, seed)
   total_depth = feet(edit rng, 500, 20_000)
   bit = bits[rng.below(bits.size)]
   casing = Casing {
@@ -57,24 +57,24 @@ pub fn real_case(seed: u64) -> Case {
 }
 
 pub fn staged_real_case(seed: u64) -> Case {
-  var case = real_case(seed), rng = random.new(~seed)
+  var case = real_case(seed), rng = rng_for(:max_column, seed)
   case.job.max_column = feet(edit rng, 20, 400)
   case
 }
 
 pub fn batched_real_case(seed: u64) -> Case {
-  var rng = random.new(seed +% 1)
+  var rng = rng_for(:min_batch, seed)
   var case = if rng.chance(0.5) { staged_real_case(seed) } else { real_case(seed) }
   case.job.cement.min_batch = rng.between(1, 300)
   case
 }
 
 pub fn scaled_real_case(seed: u64) -> Case {
-  var rng = random.new(seed +% 2)
+  var rng = rng_for(:scale, seed)
   var case = if rng.chance(0.5) { batched_real_case(seed) } else { real_case(seed) }
   closed = Inches.units(rng.between(2000, 4000))
   reach = case.hole.washout_diameter + Inches.units(rng.between(0, 6000))
-  limit_caliper(edit case.hole, edit rng, closed, reach)
+  give_scale(edit case.hole, edit rng, closed, reach)
   case
 }
 
