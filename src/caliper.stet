@@ -122,25 +122,6 @@ fn Hole.add_side(self, edit sections: List<Section>, side: Side, readings: [Read
   }
 }
 
-// A reading that's narrower than all those above it.
-pub data Narrowing { depth: Depth, diameter: Diameter }
-
-// The sections can't say on their own where a pipe stops, since a reading may stand for no length
-// of hole, as one at the shoe or between two long gaps does.
-pub fn narrowings_of(hole: Hole, readings: [Reading]) -> List<Narrowing> {
-  proved require hole.is_good_log(readings)
-  claim are_narrowings(result, readings)
-
-  var narrowings = List<Narrowing>()
-  for reading in readings {
-    if reading.diameter <= 0 { continue }
-    if narrowings.last() is some(above) and above.diameter <= reading.diameter { continue }
-    narrowings.push(Narrowing { depth: reading.depth, diameter: reading.diameter })
-  }
-
-  narrowings
-}
-
 fn check_log(hole: Hole, readings: [Reading]) fails BadLog {
   claim succeeds == hole.is_good_log(readings)
   claim if fails problem { hole.is_first_problem(problem, readings) }
@@ -268,18 +249,6 @@ pub spec fn Hole.is_described_by(self, sections: [Section], readings: [Reading])
 
 spec fn Hole.is_described_to(self, depth: Depth, sections: [Section], readings: [Reading]) -> Bool {
   run_down_to(sections, depth) and every section in sections { @is_true(section, readings) }
-}
-
-// Whether each is a reading, and no reading is narrower than all those down to it.
-pub spec fn are_narrowings(narrowings: [Narrowing], readings: [Reading]) -> Bool {
-  (every n in narrowings {
-    any r in readings { r.depth == n.depth and r.diameter == n.diameter }
-  })
-    and every r in readings {
-      if r.diameter > 0 {
-        any n in narrowings { n.depth <= r.depth and n.diameter <= r.diameter }
-      }
-    }
 }
 
 // Whether the sections run in order from the surface to `depth`, with nothing left out.

@@ -1,8 +1,9 @@
 // A well's shape, with a running volume from the surface down.
 
+part well/clearance
+
 import ./caliper {
-  BadLog, Casing, Hole, Narrowing, Reading, Section, Wall, are_narrowings, off_scale_is_unmeasured,
-  run_down_to,
+  BadLog, Casing, Hole, Reading, Section, Wall, off_scale_is_unmeasured, run_down_to,
 }
 import ./units {
   Barrels, Depth, Diameter, Feet, HoleVolume, Length, Span, area, barrels, is_nearest_to,
@@ -96,7 +97,7 @@ export fn Well.new(hole: Hole, readings: [Reading]) -> Well fails BadLog {
 
   gaps = sections.filter(s => s.wall is :unmeasured).map(s => s.span)
   flaws = sections.filter(s => s.wall is not :sound(_)).map(s => s.span)
-  narrowings = caliper.narrowings_of(hole, readings)
+  narrowings = narrowings_of(hole, readings)
   well = Well {
     total_depth: hole.total_depth,
     casing: hole.casing,
@@ -206,41 +207,6 @@ fn overlapping(spans: [Span], span: Span) -> [Span] {
   rest[..rest.partition_point(other => other.top < span.bottom)]
 }
 
-// Returns how deep a pipe can be run before it meets a section or a reading that's too tight.
-pub fn Well.clear_depth(self, pipe: Diameter) -> Depth {
-  claim every depth: Depth {
-    if depth <= @total_depth { (depth <= result) == @is_clear(pipe, depth) }
-  }
-
-  claim result == @total_depth or @is_first_tight_spot(pipe, result)
-
-  proof in_order(@sections, @total_depth)
-  tight = @sections.first_where(section => @opening(section) is some(d) and d <= pipe)
-  var depth = tight?.span.top else @total_depth
-
-  // Without this step, the proof takes a long search.
-  prove every section in @sections {
-    if @is_too_tight(section, pipe) { depth <= section.span.top }
-  }
-
-  for at, narrowing in @narrowings {
-    invariant every done in @narrowings[..at] { done.diameter > pipe or depth <= done.depth }
-
-    if narrowing.diameter <= pipe { depth = min(depth, narrowing.depth) }
-  }
-
-  depth
-}
-
-// Returns the diameter that a pipe has to pass. Unmeasured open hole has none.
-fn Well.opening(self, section: Section) -> Diameter? {
-  match section.wall {
-    :sound(diameter) | :unsound(diameter) => diameter
-    :unmeasured if @casing is some(casing) and section.span.top < casing.shoe => casing.inside
-    :unmeasured => none
-  }
-}
-
 // The answer only means something if there's no gap between the two depths.
 pub fn Well.volume(self, top: Depth, bottom: Depth) -> HoleVolume {
   require top <= bottom <= @total_depth
@@ -307,37 +273,6 @@ pub spec fn Well.is_gap(self, span: Span) -> Bool {
 pub spec fn Well.is_sound(self, top: Feet, bottom: Feet) -> Bool {
   every section in @sections {
     section.wall is :sound(_) or section.span.bottom <= top or section.span.top >= bottom
-  }
-}
-
-pub spec fn Well.is_clear(self, pipe: Diameter, depth: Depth) -> Bool {
-  (every section in @sections {
-    if section.span.top < depth { not @is_too_tight(section, pipe) }
-  }) and every narrowing in @narrowings { narrowing.depth >= depth or narrowing.diameter > pipe }
-}
-
-spec fn Well.is_too_tight(self, section: Section, pipe: Diameter) -> Bool {
-  if section.wall is :sound(diameter) | :unsound(diameter) { return diameter <= pipe }
-
-  @casing is some(casing) and section.span.top < casing.shoe and casing.inside <= pipe
-}
-
-// Whether the pipe passes all the hole above this depth, but not the hole just below it.
-pub spec fn Well.is_first_tight_spot(self, pipe: Diameter, depth: Depth) -> Bool {
-  starts_tight_section = any section in @sections {
-    section.span.top == depth and @is_too_tight(section, pipe)
-  }
-
-  has_tight_reading = any n in @narrowings { n.depth == depth and n.diameter <= pipe }
-  @is_clear(pipe, depth) and (starts_tight_section or has_tight_reading)
-}
-
-// Whether a pipe has to be narrower than the reading to get below it.
-spec fn Well.stops_wider_pipes_at(self, reading: Reading) -> Bool {
-  every pipe: Diameter {
-    every depth: Depth {
-      if reading.depth < depth and @is_clear(pipe, depth) { pipe < reading.diameter }
-    }
   }
 }
 
