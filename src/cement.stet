@@ -63,15 +63,20 @@ pub fn Cement.batch_for(self, volume: HoleVolume) -> Batch {
   claim @is_right_count(result.sacks, result.added_sacks, volume)
   claim result.slurry == @slurry_of(result.sacks) and result.slurry >= volume
 
-  // These are in thousandths of a cubic foot, times thread_denominator.
-  thread = 1000 * thread_numerator
-  sack = i128(@sack_yield.units) * thread_denominator
   wanted = i128(volume) * i128(100 + @excess_percent) * (thread / 100)
-
-  needed = Int(wanted.div_round(sack, :ceiling) else never)
+  needed = Int(wanted.div_round(@sack(), :ceiling) else never)
   sacks = if @min_batch is some(least) { max(needed, least) } else { needed }
-  Batch { sacks, added_sacks: sacks - needed, slurry: Int(i128(sacks) * sack / thread) }
+  Batch { sacks, added_sacks: sacks - needed, slurry: Int(@threads_from(sacks)) }
 }
+
+// Returns the slurry that the smallest batch makes, if there is one.
+pub fn Cement.min_batch_slurry(self) -> Volume? { Int(@threads_from(try @min_batch)) }
+
+fn Cement.threads_from(self, sacks: Sacks) -> i128 { i128(sacks) * @sack() / thread }
+
+// These two are in thousandths of a cubic foot, times thread_denominator.
+const thread = 1000 * thread_numerator
+fn Cement.sack(self) -> i128 { i128(@sack_yield.units) * thread_denominator }
 
 pub proof fn sacks_are_unique(cement: Cement, sacks: Int, added: Int, volume: Int) {
   require volume >= 0, cement.is_right_count(sacks, added, volume)

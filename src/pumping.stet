@@ -57,23 +57,20 @@ pub fn rises_above(well: Well, plug: Span, pipe: Pipe, cement: Cement, depth: De
 
   batch = cement.batch_for(well.volume(plug.top, plug.bottom))
   proof sacks_are_unique(cement, batch.sacks, batch.added_sacks, well.holds(plug.top, plug.bottom))
-  depth > 0 and batch.slurry > room(well, depth, plug.bottom, pipe.steel())
+  slurry_rises_above(well, plug.bottom, pipe, batch.slurry, depth)
 }
 
-// Returns the same for the smallest batch alone, if there is one, pumped from `bottom`.
-pub fn min_batch_rises_above(
+// Returns the same for any slurry that's pumped from `bottom`. It can't rise above the surface.
+pub fn slurry_rises_above(
   well: Well,
   bottom: Depth,
   pipe: Pipe,
-  cement: Cement,
+  slurry: Volume,
   depth: Depth,
 ) -> Bool {
   require depth <= bottom <= well.total_depth
 
-  if cement.min_batch is none { return false }
-
-  // No hole at all is still given the smallest batch.
-  depth > 0 and cement.batch_for(0).slurry > room(well, depth, bottom, pipe.steel())
+  depth > 0 and slurry > room(well, depth, bottom, pipe.steel())
 }
 
 // The cross section of a pipe's wall, or 0 for no pipe.

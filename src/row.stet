@@ -5,8 +5,8 @@ part staging
 import ./cement { Cement }
 import ./placing { Placing }
 import ./pumping {
-  Pipe, Pumping, balance, holds_the_steel, longer_plugs_rise_too, min_batch_rises_above,
-  rises_above, rises_to_its_top, would_rise_above,
+  Pipe, Pumping, balance, holds_the_steel, longer_plugs_rise_too, rises_above, rises_to_its_top,
+  slurry_rises_above, would_rise_above,
 }
 import ./units { Depth, Feet, Length, Span }
 import ./well { Well }

@@ -99,7 +99,8 @@ fn Job.next_stage(self, well: Well, rest: Span) -> Stage fails Refusal {
 fn Job.why_no_joint(self, well: Well, bottom: Depth) -> Refusal {
   require bottom <= well.total_depth
 
-  if min_batch_rises_above(well, bottom, @pipe, @cement, @ceiling(bottom)) {
+  if @cement.min_batch_slurry() is some(slurry)
+      and slurry_rises_above(well, bottom, @pipe, slurry, @ceiling(bottom)) {
     :batch_too_long(bottom)
   } else {
     :cannot_stage(bottom)
