@@ -73,7 +73,7 @@ pub fn Job.row_for(
   if plug.bottom > clear_depth { return refuse(plug, :too_tight(clear_depth)) }
   if @placing.missing_seat(well, plug) is some(searched) { return refuse(plug, :no_seat(searched)) }
 
-  schedule = @finish(well, plug, settled) catch reason { return refuse(plug, reason) }
+  schedule = @stage_plug(well, plug, settled) catch reason { return refuse(plug, reason) }
   Row { plug, outcome: :planned(schedule) }
 }
 

@@ -18,8 +18,9 @@ pub data Schedule {
   stages: List<Stage> = [],
 }
 
+// Splits the plug into stages, from its bottom up, or fails with the reason that one can't be set.
 // `schedule` has any of the plug's first stages that are already known.
-fn Job.finish(self, well: Well, plug: Span, take schedule: Schedule) -> Schedule fails Refusal {
+fn Job.stage_plug(self, well: Well, plug: Span, take schedule: Schedule) -> Schedule fails Refusal {
   require plug.bottom <= well.total_depth
   proved require well.is_measured(plug) and well.is_clear(@pipe.outside, plug.bottom)
   proved require @is_start_of(well, plug, schedule)
