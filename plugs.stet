@@ -27,145 +27,65 @@ BadZone is Shown {
 // Returns the problem in words, counting zones from 1. Free it when you're done.
 export fn BadZone.message(self) -> Text { "{self}" }
 
+// Each of the plan's claims is marked as one of three kinds:
+// - A rule says what the answer is.
+// - A harm says what must never happen. It follows from the rules, and is stated beside them on
+//   purpose, so that a slip in one, such as `is_right`, can't allow it.
+// - A repeat only spells out a part of `is_right`, for those who read these claims in plugs.h.
+
 // Returns a row for each plug, deepest first, which is the order that they're set in. The zones can
 // be in any order, and can overlap. A plug that can't be set still has its row, which says why.
 export fn plan(well: Well, job: Job, zones: [Zone]) -> List<Row> fails BadZone {
   claim terminates
 
-  // **The first bad zone is named,** whatever its numbers are.
+  // **Bad zones.** Rule: the first is named, whatever its numbers are.
   claim succeeds == every zone in zones { is_good(well, zone) }
   claim if fails bad { is_first_bad_zone(well, zones, bad) }
 
-  // **Coverage.**
-  claim if succeeds {
-    every zone in zones {
-      any row in result { job.placing.covers(well, row.plug, zone) }
-    }
-  }
+  // **Each row.** Rule: it has the right stages, cement and water for a seated plug in measured
+  // hole, or else a true refusal.
+  claim if succeeds { result.all(row => job.is_right(well, row)) }
 
-  // **No overlap.** Each plug ends above the cement of those that were set before it.
+  // **Where plugs go.** Rule: they're the zones' own plugs, with their nearest seats, merged only
+  // where they must be. Each ends above the cement of those that were set before it.
+  claim if succeeds { are_placed_for(well, job, zones, result) }
   claim if succeeds { are_apart(result) }
 
-  // **No longer than it has to be.** The rows are the zones' own plugs, with their nearest seats,
-  // merged only where they must be.
+  // Harm: no zone is left uncovered, and no plug runs on beyond its zones' reach.
+  claim if succeeds { zones.all(zone => is_covered(well, job, zone, result)) }
   claim if succeeds {
-    any places: List<Span> {
-      are_own_plugs(well, job, zones, places) and are_merged_from(well, job, result, places)
-    }
+    result.all(row => is_near_its_zones(well, job, zones, row.plug))
   }
 
-  // So no row is without a zone, or runs on beyond its zones' reach.
-  spec reach = max(job.placing.margin, job.placing.seat) + job.placing.max_shift
+  // Harm: no end is in a washout or damaged casing, and no seat is overlooked.
+  claim if succeeds { result.all(row => has_no_unsound_end(well, row)) }
+  claim if succeeds { result.all(row => overlooks_no_seat(well, job, row)) }
   claim if succeeds {
-    every row in result {
-      zones.any(zone => is_inside(zone, row.plug) and zone.top - row.plug.top <= reach)
-        and zones.any(zone => is_inside(zone, row.plug) and row.plug.bottom - zone.bottom <= reach)
-    }
+    result.all(row => takes_total_depth_as_a_seat(well, job, row))
   }
 
-  // Each row has the right cement and water for a seated plug in measured hole, or a true refusal.
-  claim if succeeds {
-    every row in result { job.is_right(well, row) }
-  }
+  // **Stages.** Harm: the pipe never stands in too long a column, and no joint is wrongly marked.
+  claim if succeeds { result.all(row => keeps_within_max_column(job, row)) }
+  claim if succeeds { result.all(row => marks_unseated_joints(well, job, row)) }
 
-  // **The pipe never stands in a longer column than the limit.** With none, a plug is one stage.
-  claim if succeeds {
-    every row in result {
-      every stage in row.stages() {
-        if job.max_column is some(limit) {
-          stage.span.bottom - stage.pumping.top_pipe_in <= limit
-        } else {
-          stage.span == row.plug
-        }
-      }
-    }
-  }
+  // Repeat: they join from the plug's bottom to its top.
+  claim if succeeds { result.all(row => has_joined_stages(row)) }
 
-  // **The stages join** from the plug's bottom to its top.
-  claim if succeeds {
-    every row in result {
-      if row.outcome is :planned(schedule) {
-        go_up_from(row.plug.bottom, schedule.stages)
-          and schedule.stages.last()?.span.top == row.plug.top
-      }
-    }
-  }
+  // **What's pumped.** Harm: no stage is short of cement, is pushed past balance, or enters an
+  // unmeasured stretch.
+  claim if succeeds { result.all(row => is_safe_to_pump(well, job, row)) }
 
-  // **No stage is short of cement, is pushed past balance, or enters an unmeasured stretch.**
-  claim if succeeds {
-    every row in result {
-      every stage in row.stages() {
-        (span, pumping) = (stage.span, stage.pumping)
-        job.cement.slurry_of(pumping.sacks) >= well.holds(span.top, span.bottom)
-          and fits_in(pumping.water.units, area(job.pipe.inside) * pumping.top_pipe_in.units)
-          and well.is_measured(Span { top: pumping.top_pipe_in, bottom: span.bottom })
-      }
-    }
-  }
+  // **The smallest batch.** Harm: no stage is too small to mix, or has a sack to spare otherwise.
+  claim if succeeds { result.all(row => is_mixable_without_waste(well, job, row)) }
 
-  // **No stage is too small to mix,** and none has a sack to spare, unless it's the smallest batch.
-  claim if succeeds {
-    every row in result {
-      every stage in row.stages() {
-        (sacks, volume) = (stage.pumping.sacks, well.holds(stage.span.top, stage.span.bottom))
-        (if job.cement.min_batch is some(least) { sacks >= least })
-          and if job.cement.is_enough(sacks - 1, volume) { job.cement.min_batch == sacks }
-      }
-    }
-  }
-
-  // **The smallest batch is blamed** exactly when a plug can't be staged, and that batch alone
-  // stands too long.
-  claim if succeeds {
-    every row in result {
-      match row.outcome {
-        :refused(:batch_too_long(bottom)) => job.is_batch_too_long(well, bottom)
-        :refused(:cannot_stage(bottom)) => not job.is_batch_too_long(well, bottom)
-        else => true
-      }
-    }
-  }
-
-  // **The crew is told of every joint that has no seat,** and of no other.
-  claim if succeeds {
-    every row in result {
-      every stage in row.stages() {
-        stage.is_unseated == not job.placing.is_top_seated(well, stage.span.top)
-      }
-    }
-  }
-
-  // **No end in a washout or damaged casing,** whatever the job's settings are, except for a bottom
-  // at total depth.
-  claim if succeeds {
-    every row in result {
-      if row.outcome is :planned(_) { not ends_in_unsound_wall(well, row.plug) }
-    }
-  }
-
-  // **No seat is overlooked.** The depths that such a refusal names are all that the end can reach.
-  claim if succeeds {
-    every row in result {
-      if row.outcome is :refused(:no_seat(searched)) { not job.placing.has_seat_in(well, searched) }
-    }
-  }
-
-  // Nor is total depth, so a bottom that can reach it is never why a plug has no seat.
-  claim if succeeds {
-    every row in result {
-      if row.outcome is :refused(:no_seat(_)) and job.placing.is_top_seated(well, row.plug.top) {
-        row.plug.bottom + job.placing.max_shift < well.total_depth
-      }
-    }
-  }
+  // Repeat: it's blamed exactly when a plug can't be staged, and that batch alone stands too long.
+  claim if succeeds { result.all(row => blames_batch_rightly(well, job, row)) }
 
   check_zones(well, zones)
 
   places = zones.map(zone => job.placing.place(well, zone)).sorted_by(place => -place.bottom)
   rows = merge(well, job, places)
-  prove every row in rows {
-    if row.outcome is :refused(:no_seat(searched)) { not job.placing.has_seat_in(well, searched) }
-  } by {
+  prove every row in rows { overlooks_no_seat(well, job, row) } by {
     if row.outcome is :refused(:no_seat(searched)) {
       no_seat_is_overlooked(job.placing, well, row.plug, searched)
     }
@@ -240,7 +160,9 @@ fn merge(well: Well, job: Job, places: [Span]) -> List<Row> {
   rows
 }
 
-// The rest of this file is the terms and lemmas that the claims use.
+// The rest of this file is the terms that the claims use, under the same subjects.
+
+// **Bad zones**
 
 spec fn is_good(well: Well, zone: Zone) -> Bool { 0 <= zone.top < zone.bottom <= well.total_depth }
 
@@ -258,12 +180,12 @@ spec fn is_first_fault(well: Well, zone: Zone, fault: ZoneFault) -> Bool {
   }
 }
 
-spec fn is_inside(zone: Zone, plug: Span) -> Bool {
-  plug.top <= zone.top and zone.bottom <= plug.bottom
-}
+// **Where plugs go**
 
-spec fn contains(outer: Span, inner: Span) -> Bool {
-  outer.top <= inner.top and inner.bottom <= outer.bottom
+spec fn are_placed_for(well: Well, job: Job, zones: [Zone], rows: [Row]) -> Bool {
+  any places: List<Span> {
+    are_own_plugs(well, job, zones, places) and are_merged_from(well, job, rows, places)
+  }
 }
 
 // Whether each zone has its own plug among the places, and there are no others.
@@ -315,16 +237,6 @@ spec fn cement_reaches(well: Well, job: Job, plug: Span, depth: Depth) -> Bool {
   }
 }
 
-// A bottom at total depth rests on the bottom of the hole, and not on its wall.
-spec fn ends_in_unsound_wall(well: Well, plug: Span) -> Bool {
-  any section in well.sections {
-    span = section.span
-    section.wall is :unsound(_)
-      and (span.top <= plug.top < span.bottom
-        or (span.top < plug.bottom <= span.bottom and plug.bottom != well.total_depth))
-  }
-}
-
 spec fn are_apart(rows: [Row]) -> Bool {
   every upper in 0..rows.size {
     every lower in 0..upper { is_above(rows[upper].plug, rows[lower]) }
@@ -335,4 +247,106 @@ spec fn are_apart(rows: [Row]) -> Bool {
 spec fn is_above(plug: Span, row: Row) -> Bool {
   plug.bottom < row.plug.top
     and if row.stages().last() is some(last) { plug.bottom < last.pumping.top_pipe_out }
+}
+
+spec fn is_covered(well: Well, job: Job, zone: Zone, rows: [Row]) -> Bool {
+  any row in rows { job.placing.covers(well, row.plug, zone) }
+}
+
+// Whether each end of the plug is within reach of a zone that's inside it.
+spec fn is_near_its_zones(well: Well, job: Job, zones: [Zone], plug: Span) -> Bool {
+  reach = max(job.placing.margin, job.placing.seat) + job.placing.max_shift
+  zones.any(zone => contains_zone(well, plug, zone) and zone.top - plug.top <= reach)
+    and zones.any(zone => contains_zone(well, plug, zone) and plug.bottom - zone.bottom <= reach)
+}
+
+// Only a good zone is sure to be a Span.
+spec fn contains_zone(well: Well, plug: Span, zone: Zone) -> Bool {
+  is_good(well, zone) and contains(plug, Span { top: zone.top, bottom: zone.bottom })
+}
+
+spec fn contains(outer: Span, inner: Span) -> Bool {
+  outer.top <= inner.top and inner.bottom <= outer.bottom
+}
+
+spec fn has_no_unsound_end(well: Well, row: Row) -> Bool {
+  if row.outcome is :planned(_) { not ends_in_unsound_wall(well, row.plug) }
+}
+
+// A bottom at total depth rests on the bottom of the hole, and not on its wall.
+spec fn ends_in_unsound_wall(well: Well, plug: Span) -> Bool {
+  any section in well.sections {
+    span = section.span
+    section.wall is :unsound(_)
+      and (span.top <= plug.top < span.bottom
+        or (span.top < plug.bottom <= span.bottom and plug.bottom != well.total_depth))
+  }
+}
+
+// The depths that such a refusal names are all that the end can reach.
+spec fn overlooks_no_seat(well: Well, job: Job, row: Row) -> Bool {
+  if row.outcome is :refused(:no_seat(searched)) { not job.placing.has_seat_in(well, searched) }
+}
+
+// A bottom that can reach total depth is never why a plug has no seat.
+spec fn takes_total_depth_as_a_seat(well: Well, job: Job, row: Row) -> Bool {
+  if row.outcome is :refused(:no_seat(_)) and job.placing.is_top_seated(well, row.plug.top) {
+    row.plug.bottom + job.placing.max_shift < well.total_depth
+  }
+}
+
+// **Stages**
+
+// With no `max_column`, a plug is one stage.
+spec fn keeps_within_max_column(job: Job, row: Row) -> Bool {
+  every stage in row.stages() {
+    if job.max_column is some(limit) {
+      stage.span.bottom - stage.pumping.top_pipe_in <= limit
+    } else {
+      stage.span == row.plug
+    }
+  }
+}
+
+// Whether the crew is told of every joint that has no seat, and of no other.
+spec fn marks_unseated_joints(well: Well, job: Job, row: Row) -> Bool {
+  every stage in row.stages() {
+    stage.is_unseated == not job.placing.is_top_seated(well, stage.span.top)
+  }
+}
+
+spec fn has_joined_stages(row: Row) -> Bool {
+  if row.outcome is :planned(schedule) {
+    go_up_from(row.plug.bottom, schedule.stages)
+      and schedule.stages.last()?.span.top == row.plug.top
+  }
+}
+
+// **What's pumped**
+
+spec fn is_safe_to_pump(well: Well, job: Job, row: Row) -> Bool {
+  every stage in row.stages() {
+    (span, pumping) = (stage.span, stage.pumping)
+    job.cement.slurry_of(pumping.sacks) >= well.holds(span.top, span.bottom)
+      and fits_in(pumping.water.units, area(job.pipe.inside) * pumping.top_pipe_in.units)
+      and well.is_measured(Span { top: pumping.top_pipe_in, bottom: span.bottom })
+  }
+}
+
+// **The smallest batch**
+
+spec fn is_mixable_without_waste(well: Well, job: Job, row: Row) -> Bool {
+  every stage in row.stages() {
+    (sacks, volume) = (stage.pumping.sacks, well.holds(stage.span.top, stage.span.bottom))
+    (if job.cement.min_batch is some(least) { sacks >= least })
+      and if job.cement.is_enough(sacks - 1, volume) { job.cement.min_batch == sacks }
+  }
+}
+
+spec fn blames_batch_rightly(well: Well, job: Job, row: Row) -> Bool {
+  match row.outcome {
+    :refused(:batch_too_long(bottom)) => job.is_batch_too_long(well, bottom)
+    :refused(:cannot_stage(bottom)) => not job.is_batch_too_long(well, bottom)
+    else => true
+  }
 }
