@@ -4,6 +4,7 @@
 must not panic
 
 import ./src/placing { Zone, no_seat_is_overlooked }
+import ./src/pumping { right_is_plausible }
 import ./src/row { Job, Row, Schedule, go_up_from }
 import ./src/units { Depth, Span, area, fits_in }
 import ./src/well { Well }
@@ -72,8 +73,9 @@ export fn plan(well: Well, job: Job, zones: [Zone]) -> List<Row> fails BadZone {
   claim if succeeds { result.all(row => has_joined_stages(row)) }
 
   // **What's pumped.** Harm: no stage is short of cement, is pushed past balance, or enters an
-  // unmeasured stretch.
+  // unmeasured stretch. None has figures that contradict each other.
   claim if succeeds { result.all(row => is_safe_to_pump(well, job, row)) }
+  claim if succeeds { result.all(row => has_plausible_figures(row)) }
 
   // **The smallest batch.** Harm: no stage is too small to mix, or has a sack to spare otherwise.
   claim if succeeds { result.all(row => is_mixable_without_waste(well, job, row)) }
@@ -91,6 +93,7 @@ export fn plan(well: Well, job: Job, zones: [Zone]) -> List<Row> fails BadZone {
     }
   }
 
+  prove every row in rows { has_plausible_figures(row) } by { stages_are_plausible(well, job, row) }
   rows
 }
 
@@ -160,7 +163,7 @@ fn merge(well: Well, job: Job, places: [Span]) -> List<Row> {
   rows
 }
 
-// The rest of this file is the terms that the claims use, under the same subjects.
+// The rest of this file is the terms and lemmas that the claims use, under the same subjects.
 
 // **Bad zones**
 
@@ -330,6 +333,21 @@ spec fn is_safe_to_pump(well: Well, job: Job, row: Row) -> Bool {
     job.cement.slurry_of(pumping.sacks) >= well.holds(span.top, span.bottom)
       and fits_in(pumping.water.units, area(job.pipe.inside) * pumping.top_pipe_in.units)
       and well.is_measured(Span { top: pumping.top_pipe_in, bottom: span.bottom })
+  }
+}
+
+spec fn has_plausible_figures(row: Row) -> Bool {
+  every stage in row.stages() { stage.pumping.is_plausible(stage.span) }
+}
+
+proof fn stages_are_plausible(well: Well, job: Job, row: Row) {
+  require row.plug.bottom <= well.total_depth, job.is_right(well, row)
+  claim has_plausible_figures(row)
+
+  stages = row.stages()
+  prove every i in 0..stages.size { stages[i].span.bottom <= row.plug.bottom }
+  prove every stage in stages { stage.pumping.is_plausible(stage.span) } by {
+    right_is_plausible(stage.pumping, well, stage.span, job.pipe, job.cement)
   }
 }
 

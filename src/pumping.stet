@@ -188,12 +188,24 @@ pub proof fn longer_plugs_rise_too(
 
 // What a crew would check by eye: the cement reaches the plug's top, and doesn't rise as the pipe
 // comes out. No more is held back than was mixed, and none from a plug that's pushed by water.
-pub proof fn is_plausible(pumping: Pumping, well: Well, plug: Span, pipe: Pipe, cement: Cement) {
+pub spec fn Pumping.is_plausible(self, plug: Span) -> Bool {
+  @top_pipe_in <= @top_pipe_out <= plug.top
+    and 0 <= @top_up <= @slurry
+    and @water >= 0
+    and (@water == 0 or @top_up == 0)
+}
+
+// `plan` uses this to claim that of every stage.
+pub proof fn right_is_plausible(
+  pumping: Pumping,
+  well: Well,
+  plug: Span,
+  pipe: Pipe,
+  cement: Cement,
+) {
   require plug.bottom <= well.total_depth, well.is_clear(pipe.outside, plug.bottom)
   require pumping.is_right_for(well, plug, pipe, cement)
-  claim pumping.top_pipe_in <= pumping.top_pipe_out <= plug.top
-  claim 0 <= pumping.top_up <= pumping.slurry
-  claim pumping.water >= 0 and (pumping.water == 0 or pumping.top_up == 0)
+  claim pumping.is_plausible(plug)
 
   // The pipe only takes up room. Without this step, the search can miss that.
   prove pipe.steel() * (plug.bottom - pumping.top_pipe_in).units >= 0
