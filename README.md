@@ -1,7 +1,111 @@
 # plugs
 
-Plans the cement plugs that seal an abandoned well. It's a library for programs in C. Give it a caliper
-log, the work pipe, the cement and the zones to cover, and it returns a table with a row for each plug:
+This library plans the cement plugs that seal an abandoned well. It's written in Stet, and is called from C.
+You give it the hole's measured diameters, your pipe and cement, and the depths that have to be sealed. It returns
+a table with a row for each plug, which says where the plug goes, how many sacks it takes and how much water
+pushes it down, or else why it can't be set.
+
+Its main rules are [proved](#whats-proved) for every input, such as that each zone is covered and that no plug is
+short of cement for the hole as it was measured. Its unit constants, messages, speed and C interface are
+[only tested](#whats-only-tested). Read its [limits](#limits) before you rely on a plan.
+
+## Terms
+- A **caliper** is a tool whose arms measure the hole's diameter. Its **log** is a list of **readings**, each a
+  depth and a diameter. A **washout** is rock that has worn much wider than it was drilled.
+- The **casing** is the steel pipe that lines the top of the well, and the **shoe** is its lower end. Below that
+  is **open hole**, which is bare rock down to the bottom, or **total depth**.
+- A **zone** is a range of depths that has to be sealed, and a **plug** is the cement that covers it.
+- A **seat** is the unbroken length of sound rock or casing that each end of a plug needs, to seal against.
+- The crew pumps **slurry**, which is mixed cement, down the **work pipe**. Water pushes it until it's
+  **balanced**, or level inside and outside the pipe. Its top then falls as the pipe is pulled out.
+- A long plug may be pumped in **stages**, one on top of another. A **joint** is the depth where two meet. If one
+  has no seat, the crew should **tag** it, which means lowering the pipe to feel that the cement is there.
+- A stage's **column** runs from its bottom to its top of cement with the pipe in.
+
+## A first plan
+This program plans two plugs in a well that's 500 ft deep. Save it as example.c, in this folder.
+
+```c
+#include <stdio.h>
+#include "plugs.h"
+
+// Feet and barrels count hundredths. Inches and cubic feet count thousandths.
+enum { FT = 100 };
+
+static const plugs_Hole hole = {
+  .total_depth = 500 * FT,
+  .casing = {.is_some = true, .value = {.shoe = 100 * FT, .inside = 8097}},
+  .washout_diameter = 11000,
+  .max_gap = 50 * FT,  // A real log has far more readings, and a max_gap of a few feet.
+  .closed_diameter = {.is_some = true, .value = 3500},
+  .full_reach = {.is_some = true, .value = 16000},
+};
+static const plugs_Reading readings[] = {
+  {110 * FT, 7900}, {300 * FT, 8100}, {350 * FT, 7875}, {400 * FT, 9400}, {450 * FT, 8000},
+};
+static const plugs_Job job = {
+  .pipe = {.outside = 2875, .inside = 2441},
+  .cement = {.sack_yield = 1180, .excess_percent = 20},
+  .placing = {.margin = 50 * FT, .seat = 20 * FT, .max_shift = 0},
+};
+static const plugs_Zone zones[] = {{90 * FT, 110 * FT}, {410 * FT, 430 * FT}};
+
+static void say(FILE *to, plugs_Text message) {
+  fprintf(to, "%.*s\n", (int)message.size, message.data);
+  plugs_drop_Text(&message);
+}
+
+int main(void) {
+  plugs_WellOrBadLog well;
+  plugs_TryStatus status = plugs_try_Well_new(NULL, &hole, (plugs_ReadingSlice){readings, 5}, &well);
+  if (status != plugs_RETURNED) { fprintf(stderr, "%s\n", plugs_stopped()); return 1; }
+  if (well.kind == plugs_WellOrBadLog_failed) { say(stderr, plugs_BadLog_message(&well.failed)); return 1; }
+
+  plugs_RowListOrBadZone table;
+  status = plugs_try_plan(NULL, &well.ok, &job, (plugs_ZoneSlice){zones, 2}, &table);
+  plugs_drop_Well(&well.ok);
+  if (status != plugs_RETURNED) { fprintf(stderr, "%s\n", plugs_stopped()); return 1; }
+  if (table.kind == plugs_RowListOrBadZone_failed) { say(stderr, plugs_BadZone_message(&table.failed)); return 1; }
+
+  for (size_t i = 0; i < table.ok.size; i++) {
+    const plugs_Row *row = &table.ok.data[i];
+    printf("%.2f to %.2f ft\n", row->plug.top / 100.0, row->plug.bottom / 100.0);
+    if (row->outcome.kind == plugs_Outcome_refused) {
+      printf("  refused: ");
+      say(stdout, plugs_Refusal_message(&row->outcome.refused));
+      continue;
+    }
+    for (size_t j = 0; j < row->outcome.planned.stages.size; j++) {
+      const plugs_Stage *stage = &row->outcome.planned.stages.data[j];
+      printf("  %lld sacks, then %.2f bbl of water%s\n", (long long)stage->pumping.sacks,
+             stage->pumping.water / 100.0, stage->is_unseated ? ", then tag it" : "");
+    }
+  }
+  plugs_drop_RowList(&table.ok);
+}
+```
+
+Build the library and the program, and run it:
+
+```sh
+stet release plugs.stet --lib c -o dist/c
+cc -O2 -iquote dist/c example.c dist/c/plugs_rt.c dist/c/plugs_try.c dist/c/libplugs.a -pthread -o dist/example
+dist/example
+```
+
+It prints the deepest plug first. The upper one is refused, since it reaches a long gap in the log.
+
+```output
+360.00 to 480.00 ft
+  50 sacks, then 1.86 bbl of water
+40.00 to 160.00 ft
+  refused: the hole is unmeasured from 110.00 to 300.00 ft
+```
+
+[hosts/c/planner.c](hosts/c/planner.c) is a fuller caller, which is built in the same way. In its table, "pipe in"
+and "pipe out" are the top of the cement before and after the work pipe is pulled. "Added" is how many of the
+sacks only make up the mixer's smallest batch, which is 30 here. "Top up" is slurry that would overflow at the
+surface, so it's held back and poured as the pipe comes out.
 
 ```text
      top   bottom  sacks  added  slurry  pipe in pipe out  water  top up  zones
@@ -16,16 +120,6 @@ log, the work pipe, the cement and the zones to cover, and it returns a table wi
     0.00    60.00     30      5    6.14     0.00     0.00   0.00    1.64  surface
 ```
 
-That's the output of [hosts/c/planner.c](hosts/c/planner.c), a small caller to start from. "Pipe in" and
-"pipe out" are the top of the cement before and after the work pipe is pulled. "Added" is how many of the
-sacks only make up the mixer's smallest batch, which is 30 here. To build and run it:
-
-```sh
-stet release plugs.stet --lib c -o dist/c
-cc -O2 -iquote dist/c hosts/c/planner.c dist/c/plugs_rt.c dist/c/plugs_try.c dist/c/libplugs.a -pthread -o dist/planner
-dist/planner
-```
-
 ## Calling it
 dist/c/plugs.h describes every field.
 
@@ -37,7 +131,7 @@ dist/c/plugs.h describes every field.
 | `plugs_Refusal_message`, `plugs_BadLog_message`, `plugs_BadZone_message` | Put a problem into words |
 
 - **Numbers are scaled integers.** Feet and barrels count hundredths, and inches and cubic feet count
-  thousandths, so 8.5 in is 8500. Depths go to 100,000 ft and diameters to 200 in.
+  thousandths, so 8.5 in is 8500. Depths go to 100,000 ft and diameters to 200 in. There's no metric form.
 - **Give the caliper's limits,** as the hole's `closed_diameter` and `full_reach`. You may give either or both,
   and the first must be less than the second. A reading at or beyond one is off the scale, and isn't believed.
 - **A zone is a `plugs_Zone`,** and may be any two numbers. If any is bad, the plan fails with the `index` of the
@@ -78,8 +172,8 @@ dist/c/plugs.h describes every field.
    Only its last stage's spare cement stays in the hole. A merged plug is staged afresh.
 4. Stages go up from the plug's bottom, until all that's left is within `max_column`. Each joint is as
    shallow as that limit allows, with `seat` feet of plug above it and of its stage below. It then moves
-   down, by up to `max_shift`, to `seat` feet of sound wall inside its stage. If there's none, it stays and
-   the stage is marked.
+   down, by up to `max_shift`, to the nearest `seat` feet of sound wall inside its stage. If there's none, it
+   stays and the stage is marked.
 5. A stage's sacks cover its volume plus `excess_percent`, rounded up. If that's fewer than `min_batch`, they're
    raised to exactly that. The whole batch is used, so it counts in steps 3, 4 and 6. The water leaves the
    cement level inside and outside the pipe, and is rounded down.
@@ -174,15 +268,16 @@ trust, and [Limits](#limits) says more about both:
 Building a well and planning always end, and nothing panics, unless memory runs out.
 
 ## What's checked at run time
-The ranges of the settings, and of the span for `barrels_in`, on each call from C. A span is out of range if it's
-upside down, has no length, or is outside 0 to 100,000 ft.
+The ranges of the settings, and of the span for `barrels_in`, are checked on each call from C. A span is out of
+range if it's upside down, has no length, or is outside 0 to 100,000 ft.
 
 ## What's only tested
+Tests check these, and no proof does:
 - The constants for pi, feet and barrels, which the proofs take as given. Tests compare them with
   figures that were worked out separately, and check that the sacks are enough by the real pi.
 - That the table is the same when the zones are reversed or repeated, or when readings that are off the scale
   are changed to others that stop the same pipe.
-- The messages.
+- The messages, and the example above, which test/hosts.sh builds and runs from this page.
 - The C interface, by [hosts/c/tests.c](hosts/c/tests.c). That includes keeping a well after a bad setting,
   and the largest log, of ten million readings, which takes about a second and 470 MB with 10,000 zones.
 - That planning doesn't read a long log again for each zone, whether it's sound, washed out, damaged or

@@ -5,13 +5,23 @@ set -eu
 stet build --lib c plugs.stet -o dist/c
 
 compile() {
-  cc -O2 -Wall -Wextra -Werror -iquote dist/c "hosts/c/$1.c" \
-    dist/c/plugs_rt.c dist/c/plugs_try.c dist/c/libplugs.a -pthread -o "dist/$1"
+  cc -O2 -Wall -Wextra -Werror -iquote dist/c "$1" \
+    dist/c/plugs_rt.c dist/c/plugs_try.c dist/c/libplugs.a -pthread -o "dist/$(basename "$1" .c)"
 }
 
-compile planner
+# Prints README.md's block that's marked with this word.
+from_readme() {
+  awk -v start='```'"$1" '/^```/ { is_inside = $0 == start; next } is_inside' README.md
+}
+
+from_readme c > dist/example.c
+compile dist/example.c
+dist/example > dist/example.txt
+from_readme output | diff - dist/example.txt
+
+compile hosts/c/planner.c
 dist/planner > dist/planner.txt
 diff hosts/c/planner.txt dist/planner.txt
 
-compile tests
+compile hosts/c/tests.c
 dist/tests
