@@ -62,7 +62,9 @@ pub fn sections_of(hole: Hole, readings: [Reading]) -> List<Section> fails BadLo
   sections
 }
 
-fn Hole.add_side(self, edit sections: List<Section>, side: Side, readings: [Reading]) {
+// Adds the sections on one side of the shoe. Being inline gives each side a loop of its own, which
+// makes a long log quicker to read.
+inline fn Hole.add_side(self, edit sections: List<Section>, side: Side, readings: [Reading]) {
   proved require @is_good_log(readings)
   proved require if side is :cased(casing) { @casing == casing }
   proved require @is_described_to(@top_of(side), sections, readings)
@@ -189,7 +191,7 @@ fn Hole.bridge(
   above: Wall,
   below: Wall,
 ) {
-  require top <= bottom
+  proved require top <= bottom
 
   if bottom - top > @max_gap {
     // Nobody knows how far damage runs into a long gap.
